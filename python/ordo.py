@@ -1,0 +1,183 @@
+"""Stores the entries of the abbey's shorthand, and reads one level of references.
+
+README.md describes the shorthand. This module stands alone, and needs only the standard library.
+"""
+import re
+import unicodedata
+from dataclasses import dataclass, field
+from typing import NamedTuple
+
+# The command keeps a page number in a signed 64-bit integer.
+LAST_PAGE = 2**63 - 1
+
+NAME = r"\w[\w-]*"
+RIBBONS = re.compile(r"ribbons\s*:(.*)")
+SERVICE = re.compile(rf"service\s+({NAME})\s*:(.*)")
+HEADING = re.compile(rf"(day|common)\s+({NAME})(?:\s*<\s*({NAME}))?(?:\s*:(.*))?")
+PART = re.compile(rf"({NAME})\.({NAME})(?![\w-])\s*(.*)")
+PAGES = re.compile(r"([0-9]+)(?:-([0-9]+))?(?:\s*:(.*))?")
+REFERENCE = re.compile(rf"<\s*({NAME})(?:\s+({NAME})\.({NAME}))?")
+
+
+class ShorthandError(Exception):
+    """A mistake in the shorthand. `line_number` is None if no one line is at fault."""
+
+    def __init__(self, message, line_number=None):
+        super().__init__(message)
+        self.message = message
+        self.line_number = line_number
+
+
+@dataclass(frozen=True)
+class Printed:
+    first: int
+    last: int
+    title: str = ""
+
+
+@dataclass(frozen=True)
+class Omitted:
+    pass
+
+
+class Slot(NamedTuple):
+    service: str
+    part: str
+
+
+@dataclass(frozen=True)
+class Reference:
+    entry: str
+    slot: Slot
+
+
+@dataclass
+class Entry:
+    """A day, or a common, which only lends its texts."""
+
+    is_day: bool
+    title: str
+    base: str | None
+    lines: dict[Slot, Printed | Omitted | Reference] = field(default_factory=dict)
+
+
+class Store:
+    """The entries as they were written. References may be missing or circular."""
+
+    def __init__(self, source):
+        self.ribbons = None
+        self.services = {}
+        self.entries = {}
+        self._open_entry = None
+
+        for number, line in enumerate(source.removeprefix("\ufeff").split("\n"), start=1):
+            try:
+                self._add_line(line.strip())
+            except ShorthandError as error:
+                raise ShorthandError(error.message, number) from None
+
+        if self.ribbons is None:
+            raise ShorthandError("the book's ribbons aren't listed, as in 'ribbons: red green'")
+        if not self.services:
+            raise ShorthandError("no service is listed, as in 'service vespers: psalms hymn'")
+
+    def _add_line(self, line):
+        # This comes before comments are skipped, since a stray line break could hide a line in one.
+        if any(unicodedata.category(c) in ("Cc", "Zl", "Zp") for c in line.replace("\t", " ")):
+            raise ShorthandError("the line has a control character")
+
+        if not line or line.startswith("#"):
+            return
+        if match := PART.fullmatch(line):
+            self._add_part(Slot(match[1], match[2]), match[3])
+        elif match := HEADING.fullmatch(line):
+            self._add_entry(*match.groups())
+        elif match := SERVICE.fullmatch(line):
+            self._add_service(match[1], _names(match[2]))
+        elif match := RIBBONS.fullmatch(line):
+            self._set_ribbons(_names(match[1]))
+        else:
+            raise ShorthandError("expected ribbons, a service, a day, a common or SERVICE.PART")
+
+    def _set_ribbons(self, colors):
+        if self.ribbons is not None:
+            raise ShorthandError("the ribbons are listed twice")
+        if len({color.casefold() for color in colors}) < len(colors):
+            raise ShorthandError("two ribbons have the same name")
+        self.ribbons = colors
+
+    def _add_service(self, name, parts):
+        if name in self.services:
+            raise ShorthandError(f"the service {name} is listed twice")
+        if not parts:
+            raise ShorthandError(f"the service {name} has no parts")
+        self.services[name] = parts
+
+    def _add_entry(self, kind, name, base, title):
+        if name in self.entries:
+            raise ShorthandError(f"{name} has two entries")
+        self._open_entry = self.entries[name] = Entry(kind == "day", _title(title), base)
+
+    def _add_part(self, slot, text):
+        if self._open_entry is None:
+            raise ShorthandError("a part has to come under a day or a common")
+
+        # A misspelled part would otherwise lose, silently, to the text that it was meant to replace.
+        if slot.service not in self.services:
+            raise ShorthandError(f"no service named {slot.service} is listed above")
+        if slot.part not in self.services[slot.service]:
+            raise ShorthandError(f"{slot.service} has no part named {slot.part}")
+        if slot in self._open_entry.lines:
+            raise ShorthandError(f"this entry already has {slot.service}.{slot.part}")
+        self._open_entry.lines[slot] = _line(slot, text)
+
+    def read(self, day, service):
+        """The old reader. Returns each part of the service with its text, in order.
+
+        The text is None unless it's the day's own, or is just one reference away.
+        """
+        return [(part, self._read_part(day, Slot(service, part))) for part in self.services[service]]
+
+    def _read_part(self, day, slot):
+        entry = self.entries[day]
+        line = entry.lines.get(slot)
+        if line is None and entry.base is not None:
+            line = Reference(entry.base, slot)
+        if isinstance(line, Reference):
+            lender = self.entries.get(line.entry)
+            line = lender.lines.get(line.slot) if lender else None
+        return None if isinstance(line, Reference) else line
+
+
+def _names(text):
+    names = text.split()
+    for name in names:
+        if not re.fullmatch(NAME, name):
+            raise ShorthandError(f"'{name}' isn't a name: use letters, digits and hyphens")
+    return names
+
+
+def _title(text):
+    return " ".join((text or "").split())
+
+
+def _page(digits):
+    digits = digits.lstrip("0")
+    if not digits:
+        raise ShorthandError("pages begin at 1")
+    if len(digits) > len(str(LAST_PAGE)) or int(digits) > LAST_PAGE:
+        raise ShorthandError("the page number is too large")
+    return int(digits)
+
+
+def _line(slot, text):
+    if text == "omit":
+        return Omitted()
+    if match := REFERENCE.fullmatch(text):
+        return Reference(match[1], Slot(match[2], match[3]) if match[2] else slot)
+    if match := PAGES.fullmatch(text):
+        first, last = _page(match[1]), _page(match[2] or match[1])
+        if last < first:
+            raise ShorthandError("the pages run backward")
+        return Printed(first, last, _title(match[3]))
+    raise ShorthandError("expected pages such as '12-15: Title', a reference such as '< sunday', or 'omit'")

@@ -1,0 +1,112 @@
+#!/usr/bin/env python3
+"""Tests the Python module by itself."""
+import sys
+import unittest
+from pathlib import Path
+
+sys.dont_write_bytecode = True
+sys.path.insert(0, str(Path(__file__).resolve().parent.parent / "python"))
+
+from ordo import Entry, Omitted, Printed, Reference, ShorthandError, Slot, Store
+
+BOOK = "ribbons: red green\nservice lauds: psalms hymn\n"
+PSALMS, HYMN = Slot("lauds", "psalms"), Slot("lauds", "hymn")
+
+
+class Storing(unittest.TestCase):
+    def test_each_kind_of_line_is_stored(self):
+        store = Store(BOOK + """
+            # A comment.
+            common monks
+              lauds.psalms 10-12: Psalms 62:2-9, tone #8
+              lauds.hymn omit
+            day benoît<monks:  Saint \t Benoît
+              lauds.psalms<sunday
+              lauds.hymn < monks lauds.psalms
+        """)
+        self.assertEqual(store.ribbons, ["red", "green"])
+        self.assertEqual(store.services, {"lauds": ["psalms", "hymn"]})
+        self.assertEqual(store.entries, {
+            "monks": Entry(False, "", None, {PSALMS: Printed(10, 12, "Psalms 62:2-9, tone #8"), HYMN: Omitted()}),
+            "benoît": Entry(True, "Saint Benoît", "monks", {
+                PSALMS: Reference("sunday", PSALMS), HYMN: Reference("monks", PSALMS),
+            }),
+        })
+
+    def test_a_file_from_windows_is_read(self):
+        store = Store("\ufeff" + (BOOK + "day a\nlauds.hymn 7\n").replace("\n", "\r\n"))
+        self.assertEqual(store.entries["a"].lines, {HYMN: Printed(7, 7)})
+
+    def test_a_book_may_have_no_ribbons(self):
+        self.assertEqual(Store("ribbons:\nservice lauds: hymn").ribbons, [])
+
+    def assert_refused(self, source, line_number, words):
+        with self.subTest(source[:100]):
+            with self.assertRaisesRegex(ShorthandError, words) as caught:
+                Store(source)
+            self.assertEqual(caught.exception.line_number, line_number)
+
+    def test_a_mistake_in_the_book_is_refused(self):
+        self.assert_refused("service lauds: hymn", None, "ribbons aren't listed")
+        self.assert_refused("ribbons: red", None, "no service")
+        self.assert_refused("ribbons: red Red", 1, "same name")
+        self.assert_refused("ribbons: red, green", 1, "'red,' isn't a name")
+        self.assert_refused(BOOK + "ribbons: gold", 3, "listed twice")
+        self.assert_refused(BOOK + "service lauds: hymn", 3, "listed twice")
+        self.assert_refused(BOOK + "service none:", 3, "no parts")
+        self.assert_refused(BOOK + "lauds.hymn 7", 3, "under a day")
+
+    def test_a_mistake_in_an_entry_is_refused(self):
+        for line, words in [
+            ("common a", "two entries"),
+            ("day b < a c", "expected ribbons"),
+            ("lauds.psalms 2", "already has"),
+            ("laud.hymn 2", "no service named laud"),
+            ("lauds.hymm 2", "no part named hymm"),
+            ("lauds.hymn2", "no part named hymn2"),
+            ("lauds.hymn", "expected pages"),
+            ("lauds.hymn 2 4", "expected pages"),
+            ("lauds.hymn -2", "expected pages"),
+            ("lauds.hymn < a b", "expected pages"),
+            ("lauds.hymn 0", "begin at 1"),
+            ("lauds.hymn 212-14", "backward"),
+            (f"lauds.hymn {2**63}", "too large"),
+            ("lauds.hymn " + "9" * 5000, "too large"),
+            ("lauds.hymn 2: \x1b[2J", "control character"),
+            ("# A comment\rlauds.hymn 2", "control character"),
+        ]:
+            self.assert_refused(BOOK + "day a\nlauds.psalms 1\n" + line, 5, words)
+
+
+class Reading(unittest.TestCase):
+    store = Store(BOOK + """
+        day sunday
+          lauds.hymn 20
+          lauds.psalms 10
+        day feast < sunday
+          lauds.hymn 30
+        day octave < feast
+        day swapped < sunday
+          lauds.psalms < feast lauds.hymn
+          lauds.hymn < nowhere
+        day circle < circle
+    """)
+
+    def first_pages(self, day):
+        return [text and text.first for _, text in self.store.read(day, "lauds")]
+
+    def test_parts_come_in_the_order_of_the_service(self):
+        self.assertEqual(self.store.read("sunday", "lauds"), [("psalms", Printed(10, 10)), ("hymn", Printed(20, 20))])
+
+    def test_own_text_overrides_a_borrowed_one(self):
+        self.assertEqual(self.first_pages("feast"), [10, 30])
+
+    def test_only_one_reference_is_followed(self):
+        self.assertEqual(self.first_pages("octave"), [None, 30])
+
+    def test_a_bad_reference_gives_no_page(self):
+        self.assertEqual(self.first_pages("swapped"), [30, None])
+        self.assertEqual(self.first_pages("circle"), [None, None])
+
+
+unittest.main()
