@@ -1,0 +1,38 @@
+"""The Python side of shorthand.stet, which turns the values of python/ordo.py into Stet's."""
+from __future__ import annotations
+
+import ordo
+from stet import Entry, Line, Mistake, Ordo, Pages, Place, Slot, Wording
+
+
+class Store:
+    def __init__(self, store: ordo.Store):
+        self._store = store
+
+    @staticmethod
+    def parse(source: str) -> Store:
+        try:
+            return Store(ordo.Store(source))
+        except ordo.ShorthandError as error:
+            raise Mistake(error.line_number, error.message) from None
+
+    def ordo(self) -> Ordo:
+        entries = {name: _entry(entry) for name, entry in self._store.entries.items()}
+        return Ordo(self._store.ribbons, self._store.services, entries)
+
+
+def _entry(entry):
+    lines = {Slot(*slot): _line(line) for slot, line in entry.lines.items()}
+    return Entry(entry.is_day, entry.title, entry.base, lines)
+
+
+def _line(line):
+    if isinstance(line, ordo.Reference):
+        return Line.borrowed(Place(line.entry, Slot(*line.slot)))
+    return Line.own(_wording(line))
+
+
+def _wording(text):
+    if isinstance(text, ordo.Omitted):
+        return Wording.omitted
+    return Wording.printed(Pages(text.first, text.last), text.title)

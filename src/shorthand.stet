@@ -1,0 +1,36 @@
+// The abbey's entries, as python/ordo.py stores them. shorthand.py answers the port.
+
+pub type Page = Int where it >= 1
+pub data Pages { first: Page, last: Page } where first <= last
+
+// What's said at one part of a service. The title may be empty.
+pub type Wording = printed(pages: Pages, title: Text) | omitted
+
+// A part of a service, such as vespers.hymn.
+pub data Slot { service: Text, part: Text }
+
+// A part of a service in one entry, such as the hymn at Sunday's vespers.
+pub data Place { entry: Text, slot: Slot }
+
+pub type Line = own(Wording) | borrowed(Place)
+
+// A day, or a common, which only lends its texts. It borrows from `base` each part that it has no
+// line for. The title may be empty.
+pub data Entry { is_day: Bool, title: Text, base: Text?, lines: Map<Slot, Line> }
+
+// All that a shorthand file says. Each service has the names of its parts, in the abbey's order.
+pub data Ordo { ribbons: List<Text>, services: Map<Text, List<Text>>, entries: Map<Text, Entry> }
+
+pub data Mistake { line_number: Int?, message: Text }
+
+pub foreign type Store
+
+pub port Shorthand {
+  Store.parse(source: Str) readonly -> Store fails Mistake
+  Store.ordo(self) readonly -> Ordo
+}
+
+// The names of the days, in the file's order.
+pub fn Ordo.days(self) -> List<Text> {
+  @entries.filter_map((name, entry) => if entry.is_day { name } else { none })
+}
