@@ -5,11 +5,13 @@ import cli
 import io
 import system
 import unicode
+import ./references
 import ./shorthand { Ordo, Store }
 
 // Tells an abbey's guests where to put their ribbons.
 type Command =
-  | days(file: cli.File)  // list the days
+  | days(file: cli.File)                             // list the days
+  | trace(file: cli.File, day: Text, service: Text)  // show where each part comes from
 
 Command is cli.Cli
 
@@ -24,13 +26,42 @@ fn load(file: cli.File) -> Store {
   }
 }
 
-fn list_days(ordo: Ordo) -> Text {
-  unicode.format_table(ordo.days().map(day => [day, ordo.entries[day].title]), [])
+// Loads a file that has to have this day and this service.
+fn load_for(file: cli.File, day: Str, service: Str) -> Ordo {
+  ordo = load(file).ordo()
+  entry = ordo.entries.get(day) else fail BadInput { message: "there's no day named {day}" }
+  if not entry.is_day {
+    fail BadInput { message: "{day} is a common, and not a day" }
+  }
+
+  if not ordo.services.has(service) {
+    fail BadInput { message: "there's no service named {service}" }
+  }
+
+  ordo
 }
 
-fn run(command: Command) -> Text {
+// What a command prints, and whether it found something wrong in the shorthand.
+data Report { text: Text, has_faults: Bool = false }
+
+fn list_days(ordo: Ordo) -> Report {
+  Report { text: unicode.format_table(ordo.days().map(day => [day, ordo.entries[day].title]), []) }
+}
+
+fn trace_service(ordo: Ordo, day: Str, service: Str) -> Report {
+  trails = ordo.places(day, service).map(place => references.follow(ordo, place))
+  rows: List<List<Text>> =
+    trails.map(trail => [trail.places[0].slot.part, "{trail.end}", trail.chain_text()])
+  Report {
+    text: unicode.format_table(rows, []),
+    has_faults: trails.any(trail => trail.wording() is none),
+  }
+}
+
+fn run(command: Command) -> Report {
   match command {
     :days(file) => list_days(load(file).ordo())
+    :trace(file, day, service) => trace_service(load_for(file, day, service), day, service)
   }
 }
 
@@ -40,7 +71,7 @@ fn report_error(exit_code: u8, message: Str) -> u8 {
 
 fn main() -> u8 {
   command = cli.read<Command>("ribbons") catch e { return cli.report(e) }
-  output = run(command) catch e { return report_error(2, e.message) }
-  io.write_stdout(output) catch e { return report_error(3, "the output is incomplete: {e}") }
-  0
+  report = run(command) catch e { return report_error(2, e.message) }
+  io.write_stdout(report.text) catch e { return report_error(3, "the output is incomplete: {e}") }
+  if report.has_faults { 1 } else { 0 }
 }

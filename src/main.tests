@@ -54,3 +54,50 @@ test "lost output is reported" with scenarios {
     expect process.wait_for_exit(1m) == 3
   })
 }
+
+test "a day or a service that isn't there is refused" with scenarios {
+  with_lines("", () => {
+    expect run_command("trace ordo easter lauds") == refused("there's no day named easter")
+    expect run_command("trace ordo lent lauds") == refused("lent is a common, and not a day")
+    expect run_command("trace ordo sunday sext") == refused("there's no service named sext")
+  })
+}
+
+test "trace shows the chain behind each part" with scenarios {
+  stdout = """
+    psalms   10-11    lent-1 < lent < sunday
+    hymn     300-301  lent-1 < lent
+    te-deum  omitted  lent-1 < lent
+    collect  9        lent-1
+
+    """
+
+  with_lines("", () => {
+    expect run_command("trace ordo lent-1 lauds") == CommandResult { stdout }
+  })
+}
+
+// The base has every part, but a day's bad reference mustn't fall back on it.
+const broken_day = """
+  common empty
+  day broken < sunday
+    lauds.psalms < nowhere
+    lauds.hymn < empty
+    lauds.collect < circle lauds.hymn
+  common circle
+    lauds.hymn < broken lauds.collect
+  """
+
+test "trace shows where a chain breaks" with scenarios {
+  stdout = """
+    psalms   missing entry       broken < nowhere
+    hymn     missing text        broken < empty
+    te-deum  13                  broken < sunday
+    collect  circular reference  broken < circle lauds.hymn < broken lauds.collect
+
+    """
+
+  with_lines(broken_day, () => {
+    expect run_command("trace ordo broken lauds") == CommandResult { exit_code: 1, stdout }
+  })
+}

@@ -3,11 +3,21 @@
 pub type Page = Int where it >= 1
 pub data Pages { first: Page, last: Page } where first <= last
 
+pub Pages is Shown {
+  fn text(self) -> Text {
+    if @first == @last { "{@first}" } else { "{@first}-{@last}" }
+  }
+}
+
 // What's said at one part of a service. The title may be empty.
 pub type Wording = printed(pages: Pages, title: Text) | omitted
 
 // A part of a service, such as vespers.hymn.
 pub data Slot { service: Text, part: Text }
+
+pub Slot is Shown {
+  fn text(self) -> Text { "{@service}.{@part}" }
+}
 
 // A part of a service in one entry, such as the hymn at Sunday's vespers.
 pub data Place { entry: Text, slot: Slot }
@@ -33,4 +43,11 @@ pub port Shorthand {
 // The names of the days, in the file's order.
 pub fn Ordo.days(self) -> List<Text> {
   @entries.filter_map((name, entry) => if entry.is_day { name } else { none })
+}
+
+// Where to begin looking for each part of a day's service, in the abbey's order.
+pub fn Ordo.places(self, day: Str, service: Str) -> List<Place> {
+  require @services.has(service)
+
+  @services[service].map(part => Place { entry: day, slot: Slot { service, part } })
 }
