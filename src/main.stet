@@ -5,6 +5,7 @@ import cli
 import io
 import system
 import unicode
+import ./comparison
 import ./references
 import ./shorthand { Ordo, Store }
 
@@ -12,6 +13,7 @@ import ./shorthand { Ordo, Store }
 type Command =
   | days(file: cli.File)                             // list the days
   | trace(file: cli.File, day: Text, service: Text)  // show where each part comes from
+  | compare(file: cli.File)                          // compare the new reader with the old one
 
 Command is cli.Cli
 
@@ -41,7 +43,7 @@ fn load_for(file: cli.File, day: Str, service: Str) -> Ordo {
   ordo
 }
 
-// What a command prints, and whether it found something wrong in the shorthand.
+// What a command prints, and whether it found something wrong.
 data Report { text: Text, has_faults: Bool = false }
 
 fn list_days(ordo: Ordo) -> Report {
@@ -58,10 +60,16 @@ fn trace_service(ordo: Ordo, day: Str, service: Str) -> Report {
   }
 }
 
+fn compare_readers(store: Store) -> Report {
+  found = comparison.compare(store)
+  Report { text: found.text(), has_faults: not found.differences.is_empty() }
+}
+
 fn run(command: Command) -> Report {
   match command {
     :days(file) => list_days(load(file).ordo())
     :trace(file, day, service) => trace_service(load_for(file, day, service), day, service)
+    :compare(file) => compare_readers(load(file))
   }
 }
 

@@ -101,3 +101,15 @@ test "trace shows where a chain breaks" with scenarios {
     expect run_command("trace ordo broken lauds") == CommandResult { exit_code: 1, stdout }
   })
 }
+
+test "compare counts each kind of day" with scenarios {
+  stdout = """
+    Compared 4 days: 2 simple, 1 with longer chains, 1 with bad references.
+    Found 0 differences.
+
+    """
+
+  with_lines("{broken_day}\nday monday < sunday", () => {
+    expect run_command("compare ordo") == CommandResult { stdout }
+  })
+}

@@ -2,7 +2,7 @@
 from __future__ import annotations
 
 import ordo
-from stet import Entry, Line, Mistake, Ordo, Pages, Place, Slot, Wording
+from stet import Entry, Line, Mistake, OldAnswer, Ordo, Pages, Place, Slot, Wording
 
 
 class Store:
@@ -19,6 +19,10 @@ class Store:
     def ordo(self) -> Ordo:
         entries = {name: _entry(entry) for name, entry in self._store.entries.items()}
         return Ordo(self._store.ribbons, self._store.services, entries)
+
+    def old_read(self, day: str, service: str) -> list[OldAnswer]:
+        answers = self._store.read(day, service)
+        return [OldAnswer(part, None if text is None else _wording(text)) for part, text in answers]
 
 
 def _entry(entry):

@@ -33,11 +33,17 @@ pub data Ordo { ribbons: List<Text>, services: Map<Text, List<Text>>, entries: M
 
 pub data Mistake { line_number: Int?, message: Text }
 
+// What the old reader makes of one part. It has no wording for one that's over a reference away.
+pub data OldAnswer { part: Text, wording: Wording? }
+
 pub foreign type Store
 
 pub port Shorthand {
   Store.parse(source: Str) readonly -> Store fails Mistake
   Store.ordo(self) readonly -> Ordo
+
+  // The old reader. The day and the service have to be in the store.
+  Store.old_read(self, day: Str, service: Str) readonly -> List<OldAnswer>
 }
 
 // The names of the days, in the file's order.
