@@ -5,6 +5,7 @@ import cli
 import io
 import system
 import unicode
+import ./audit
 import ./comparison
 import ./references
 import ./shorthand { Ordo, Store }
@@ -13,6 +14,7 @@ import ./shorthand { Ordo, Store }
 type Command =
   | days(file: cli.File)                             // list the days
   | trace(file: cli.File, day: Text, service: Text)  // show where each part comes from
+  | check(file: cli.File)                            // report every circular or missing reference
   | compare(file: cli.File)                          // compare the new reader with the old one
 
 Command is cli.Cli
@@ -60,6 +62,15 @@ fn trace_service(ordo: Ordo, day: Str, service: Str) -> Report {
   }
 }
 
+fn check_references(ordo: Ordo) -> Report {
+  faults = audit.faults(ordo)
+  if faults.is_empty() {
+    return Report { text: "No reference is circular or missing.\n" }
+  }
+
+  Report { text: "{faults.join("\n")}\n", has_faults: true }
+}
+
 fn compare_readers(store: Store) -> Report {
   found = comparison.compare(store)
   Report { text: found.text(), has_faults: not found.differences.is_empty() }
@@ -69,6 +80,7 @@ fn run(command: Command) -> Report {
   match command {
     :days(file) => list_days(load(file).ordo())
     :trace(file, day, service) => trace_service(load_for(file, day, service), day, service)
+    :check(file) => check_references(load(file).ordo())
     :compare(file) => compare_readers(load(file))
   }
 }

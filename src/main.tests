@@ -113,3 +113,24 @@ test "compare counts each kind of day" with scenarios {
     expect run_command("compare ordo") == CommandResult { stdout }
   })
 }
+
+test "check passes a sound file" with scenarios {
+  with_lines("", () => {
+    expect run_command("check ordo")
+      == CommandResult { stdout: "No reference is circular or missing.\n" }
+  })
+}
+
+test "check lists every bad reference" with scenarios {
+  stdout = """
+    broken lauds.psalms: missing entry: broken < nowhere
+    broken lauds.hymn: missing text: broken < empty
+    broken lauds.collect: circular reference: broken < circle lauds.hymn < broken lauds.collect
+    circle lauds.hymn: circular reference: circle < broken lauds.collect < circle lauds.hymn
+
+    """
+
+  with_lines(broken_day, () => {
+    expect run_command("check ordo") == CommandResult { exit_code: 1, stdout }
+  })
+}

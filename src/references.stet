@@ -118,3 +118,8 @@ pub End is Shown {
     }
   }
 }
+
+// Says what's wrong with a chain that found no text.
+pub fn Trail.fault_text(self) -> Text {
+  "{@places[0].entry} {@places[0].slot}: {@end}: {@chain_text()}"
+}

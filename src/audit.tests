@@ -1,0 +1,38 @@
+import ./samples { Name, Part, Sample }
+import ./shorthand { Store }
+
+fn faults_in(entries: Str) -> List<Text> {
+  faults(Store.parse("ribbons:\nservice lauds: antiphon psalm antiphon\n{entries}").ordo())
+}
+
+test "a day needs every part, and a common doesn't" {
+  expect faults_in("common a\nlauds.psalm 1") == []
+  expect faults_in("day a\nlauds.psalm 1") == ["a lauds.antiphon: missing text: a"]
+}
+
+test "a common's bad reference is found before any day borrows it" {
+  expect faults_in("common a\nlauds.psalm < b") == ["a lauds.psalm: missing entry: a < b"]
+  expect faults_in("common a\nlauds.psalm < a") == ["a lauds.psalm: circular reference: a < a"]
+}
+
+test "a bad base is found even if nothing is borrowed from it" {
+  expect faults_in("day a < b\nlauds.psalm 1\nlauds.antiphon 2") == ["a: missing entry: a < b"]
+  expect faults_in("common a < a") == ["a: circular reference: a < a"]
+}
+
+test "a bad base is blamed on the entries that have to be mended" {
+  expect faults_in("common a < b\ncommon b < c") == ["b: missing entry: b < c"]
+  expect faults_in("common a < b\ncommon b < c\ncommon c < b")
+    == ["b: circular reference: b < c < b", "c: circular reference: c < b < c"]
+}
+
+test "a part is reported just when the model finds no text for it" (sample: Sample) {
+  found = faults(Store.parse(sample.source()).ordo())
+  for name in Name.all[..sample.days.size] {
+    for part in Part.all {
+      end = sample.look_up(name, part).0
+      is_bad = end.contains("missing") or end.contains("circular")
+      expect found.count(fault => fault.starts_with("{name} lauds.{part}: {end}: ")) == Int(is_bad)
+    }
+  }
+}
