@@ -6,12 +6,15 @@ import io
 import system
 import unicode
 import ./audit
+import ./card
 import ./comparison
+import ./printing
 import ./references
 import ./shorthand { Ordo, Store }
 
 // Tells an abbey's guests where to put their ribbons.
 type Command =
+  | card(file: cli.File, day: Text, service: Text)   // print a guest's card
   | days(file: cli.File)                             // list the days
   | trace(file: cli.File, day: Text, service: Text)  // show where each part comes from
   | check(file: cli.File)                            // report every circular or missing reference
@@ -48,6 +51,11 @@ fn load_for(file: cli.File, day: Str, service: Str) -> Ordo {
 // What a command prints, and whether it found something wrong.
 data Report { text: Text, has_faults: Bool = false }
 
+fn print_card(ordo: Ordo, day: Str, service: Str) -> Report {
+  guide = card.make(ordo, day, service)
+  Report { text: printing.card_text(day, ordo.entries[day].title, service, guide) }
+}
+
 fn list_days(ordo: Ordo) -> Report {
   Report { text: unicode.format_table(ordo.days().map(day => [day, ordo.entries[day].title]), []) }
 }
@@ -78,6 +86,7 @@ fn compare_readers(store: Store) -> Report {
 
 fn run(command: Command) -> Report {
   match command {
+    :card(file, day, service) => print_card(load_for(file, day, service), day, service)
     :days(file) => list_days(load(file).ordo())
     :trace(file, day, service) => trace_service(load_for(file, day, service), day, service)
     :check(file) => check_references(load(file).ordo())
@@ -91,7 +100,16 @@ fn report_error(exit_code: u8, message: Str) -> u8 {
 
 fn main() -> u8 {
   command = cli.read<Command>("ribbons") catch e { return cli.report(e) }
-  report = run(command) catch e { return report_error(2, e.message) }
+  report = run(command) catch e {
+    return match e {
+      BadInput(input) => report_error(2, input.message)
+      card.BadReferences(bad) => {
+        for trail in bad.trails { _ = report_error(1, trail.fault_text()) }
+        1
+      }
+    }
+  }
+
   io.write_stdout(report.text) catch e { return report_error(3, "the output is incomplete: {e}") }
   if report.has_faults { 1 } else { 0 }
 }

@@ -134,3 +134,60 @@ test "check lists every bad reference" with scenarios {
     expect run_command("check ordo") == CommandResult { exit_code: 1, stdout }
   })
 }
+
+test "a card lists each part with its page turn" with scenarios {
+  stdout = """
+    Sunday
+    Lauds
+
+    1. Psalms
+       Begin on page 10. Read on to page 11.
+    2. Hymn: Splendor paternae
+       Turn the page, to 12.
+    3. Te deum
+       Look at page 13, which is already open.
+    4. Collect
+       Turn the page, to 14.
+
+    """
+
+  with_lines("", () => {
+    expect run_command("card ordo sunday lauds") == CommandResult { stdout }
+  })
+}
+
+test "a card takes the nearest text in each chain, and keeps its place over an omitted part"
+    with scenarios {
+  stdout = """
+    Ash wednesday
+    Lauds
+
+    1. Psalms
+       Begin on page 10. Read on to page 11.
+    2. Hymn
+       Find page 300. Read on to page 301.
+    3. Te deum
+       Not said today.
+    4. Collect
+       Turn back one page, to 298.
+
+    """
+
+  with_lines("day ash-wednesday < lent-1\nlauds.collect 298", () => {
+    expect run_command("card ordo ash-wednesday lauds") == CommandResult { stdout }
+  })
+}
+
+test "a service with bad references gets no card, and each is reported" with scenarios {
+  stderr = """
+    ribbons: broken lauds.psalms: missing entry: broken < nowhere
+    ribbons: broken lauds.hymn: missing text: broken < empty
+    ribbons: broken lauds.collect: circular reference: broken < circle lauds.hymn < broken lauds.collect
+
+    """
+
+  with_lines(broken_day, () => {
+    expect run_command("card ordo broken lauds") == CommandResult { exit_code: 1, stderr }
+    expect run_command("card ordo sunday lauds").exit_code == 0
+  })
+}

@@ -1,0 +1,50 @@
+// Puts a card into words for a guest.
+import unicode
+import ./card { Card, Step }
+import ./shorthand { Page }
+import ./turns { Turn }
+
+// Turns a name from the shorthand, such as "our-father", into "Our father".
+fn label(name: Str) -> Text {
+  var text = ""
+  for letter in name.replace("-", " ").chars {
+    text.push_char(if text.is_empty() { unicode.title_char(letter) } else { letter })
+  }
+
+  text
+}
+
+expect label("our-father") == "Our father" and label("épître") == "Épître"
+
+fn turn_text(turn: Turn, page: Page) -> Text {
+  match turn {
+    :begin => "Begin on page {page}."
+    :stay => "Look at page {page}, which is already open."
+    :forward => "Turn the page, to {page}."
+    :back => "Turn back one page, to {page}."
+    :search => "Find page {page}."
+  }
+}
+
+// The step's heading, and then what to do.
+fn step_lines(step: Step) -> List<Text> {
+  :printed(pages, title) = step.wording else return [label(step.part), "Not said today."]
+
+  var action = turn_text(step.turn, pages.first)
+  if pages.last > pages.first { action.add(" Read on to page {pages.last}.") }
+  [if title.is_empty() { label(step.part) } else { "{label(step.part)}: {title}" }, action]
+}
+
+pub fn card_text(day: Str, day_title: Str, service: Str, guide: Card) -> Text {
+  var text = "{if day_title.is_empty() { label(day) } else { day_title }}\n{label(service)}\n\n"
+
+  width = "{guide.steps.size}. ".size
+  for at, step in guide.steps {
+    for row, line in step_lines(step) {
+      margin = if row == 0 { "{at + 1}. " } else { "" }
+      text.add("{margin.pad_start(width)}{line}\n")
+    }
+  }
+
+  text
+}
