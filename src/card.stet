@@ -74,13 +74,14 @@ pub fn make(ordo: Ordo, day: Str, service: Str) -> Card {
 
 fn resolve(ordo: Ordo, places: [Place]) -> List<Wording> {
   claim if succeeds {
-    result.size == places.size and every i, place in places {
-      follow(ordo, place).end == :found(result[i])
-    }
+    result.size == places.size
+      and every i, place in places { follow(ordo, place).end == :found(result[i]) }
   }
 
   claim if succeeds {
-    every i, place in places { if own_text(ordo, place) is some(own) { result[i] == own } }
+    every i, place in places {
+      if own_text(ordo, place) is some(own) { result[i] == own }
+    }
   }
 
   var wordings = List<Wording>(), broken = List<Trail>()

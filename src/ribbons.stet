@@ -1,0 +1,156 @@
+// Plans where the book's ribbons go during one service.
+//
+// A guest lays ribbons before the service. After that they can only move one to a spread that's
+// open, and only while they read a part. The plan leaves the fewest pages to be found by number,
+// then has the fewest moves, and then uses the fewest ribbons.
+import graph { Network }
+import ./shorthand { Page, Wording }
+import ./turns { spread }
+
+// While reading the part at `step`, the guest puts this ribbon at this page.
+pub data Move { step: Size, ribbon: Size, page: Page }
+
+// `starts` has the page where each ribbon is laid before the service.
+pub data Plan { starts: List<Page> = [], moves: List<Move> = [] }
+
+// A part that begins more than one leaf from where the guest stopped. `last_open` is the latest
+// earlier part that showed its page, which is the last chance to move a ribbon there.
+data Jump { step: Size, page: Page, last_open: Size? }
+
+// Whether the guest has this page open at some time during the part.
+pub fn shows(wording: Wording, page: Page) -> Bool {
+  claim result == (wording is :printed(pages, _) and pages.first / 2 <= page / 2 <= pages.last / 2)
+
+  wording is :printed(pages, _) and spread(pages.first) <= spread(page) <= spread(pages.last)
+}
+
+// Whether each move is of a ribbon that was laid, to a page that's open at the time.
+pub spec fn is_possible(planned: Plan, parts: [Wording]) -> Bool {
+  every move in planned.moves {
+    move.ribbon < planned.starts.size
+      and move.step < parts.size
+      and shows(parts[move.step], move.page)
+  }
+}
+
+pub fn plan(parts: [Wording], ribbon_count: Size) -> Plan {
+  claim result.starts.size <= ribbon_count
+  claim is_possible(result, parts)
+
+  jumps = find_jumps(parts)
+  handovers = choose_handovers(jumps, ribbon_count)
+
+  // The ribbons are handed out in the order that the guest first needs them.
+  var planned = Plan {}
+  for ribbon, first in handovers.firsts.sorted() {
+    invariant planned.starts.size == ribbon and is_possible(planned, parts)
+
+    planned.starts.push(jumps[first].page)
+
+    var at = first
+    while handovers.next[at] is some(next) {
+      invariant planned.starts.size == ribbon + 1 and is_possible(planned, parts)
+
+      jump = jumps[next]
+      if spread(jump.page) != spread(jumps[at].page) {
+        step = jump.last_open else panic("a ribbon is only moved to a page that was open")
+        planned.moves.push(Move { step, ribbon, page: jump.page })
+      }
+
+      at = next
+    }
+  }
+
+  // A guest meets the pages of a part in this order.
+  planned.moves.sort_by(move => move.page)
+  planned
+}
+
+fn find_jumps(parts: [Wording]) -> List<Jump> {
+  claim every jump in result {
+    if jump.last_open is some(step) { step < parts.size and shows(parts[step], jump.page) }
+  }
+
+  var jumps = List<Jump>(), open: Page? = none
+  for step, wording in parts {
+    :printed(pages, _) = wording else continue
+    if turns.between(open, pages.first) is :search {
+      last_open = parts[..step].find_last_where(earlier => shows(earlier, pages.first))
+      jumps.push(Jump { step, page: pages.first, last_open })
+    }
+
+    open = pages.last
+  }
+
+  jumps
+}
+
+// `firsts` has the first jump of each ribbon that's used. `next` has, for each jump, the jump that
+// its ribbon serves after it.
+data Handovers { firsts: List<Size>, next: List<Size?> }
+
+// Each jump takes its ribbon from one giver, which is an unused ribbon or an earlier jump. Or else
+// it's its own giver, which means that it has no ribbon, and so has none to pass on.
+data Offer { giver: Size, jump: Size, cost: Int }
+
+// The givers are numbered with the jumps first, and then the ribbons.
+fn list_offers(jumps: [Jump], ribbon_count: Size) -> List<Offer> {
+  // Each of these costs more than a whole plan could spend on those above it.
+  lay_cost = 1
+  move_cost = ribbon_count + 1
+  search_cost = (jumps.size + 1) * move_cost
+
+  var offers = List<Offer>()
+  for jump, later in jumps {
+    offers.push(Offer { giver: jump, jump, cost: search_cost })
+    for ribbon in 0..ribbon_count {
+      offers.push(Offer { giver: jumps.size + ribbon, jump, cost: lay_cost })
+    }
+
+    for giver, earlier in jumps[..jump] {
+      if spread(earlier.page) == spread(later.page) {
+        offers.push(Offer { giver, jump, cost: 0 })
+      } else if later.last_open is some(step) and earlier.step <= step {
+        offers.push(Offer { giver, jump, cost: move_cost })
+      }
+    }
+  }
+
+  offers
+}
+
+fn choose_handovers(jumps: [Jump], ribbon_count: Size) -> Handovers {
+  claim result.firsts.size <= ribbon_count
+
+  useful_count = min(ribbon_count, jumps.size)
+  taker = cheapest_takers(list_offers(jumps, useful_count), jumps.size + useful_count, jumps.size)
+  Handovers {
+    firsts: taker[jumps.size..].filter_map(jump => jump),
+    next: List.filled_by(jumps.size, jump => if taker[jump] == jump { none } else { taker[jump] }),
+  }
+}
+
+// Accepts one offer for each jump, and at most one from each giver, at the least total cost.
+// Returns the jump that each giver gives to.
+fn cheapest_takers(offers: [Offer], giver_count: Size, jump_count: Size) -> List<Size?> {
+  claim result.size == giver_count
+
+  // The nodes are the givers, the jumps, the source and the sink. The offers are the first edges.
+  source = giver_count + jump_count
+  sink = source + 1
+  var edges: List<(Int, Int)> = offers.map(offer => (offer.giver, giver_count + offer.jump))
+  for giver in 0..giver_count { edges.push((source, giver)) }
+  for jump in 0..jump_count { edges.push((giver_count + jump, sink)) }
+
+  var costs = offers.map(offer => u32(offer.cost))
+  costs.grow_to(edges.size, 0)
+  network = Network.from_edges(sink + 1, edges) else panic("each edge joins two of the nodes")
+  flow = network.min_cost_flow(source, sink, List.filled(edges.size, u32(1)), costs, jump_count)
+
+  var taker = List<Size?>.filled(giver_count, none)
+  for edge, offer in offers {
+    if flow.edge_flows[edge] > 0 { taker[offer.giver] = offer.jump }
+  }
+
+  taker
+}

@@ -1,0 +1,86 @@
+import ./shorthand { Pages }
+
+fn reading(first: Page, last: Page) -> Wording { :printed(Pages { first, last }, "") }
+fn single_pages(pages: [Page]) -> List<Wording> { pages.map(page => reading(page, page)) }
+
+test "no ribbon is spent on the first page, or on a page turn" {
+  expect plan([], 3) == Plan {}
+  expect plan(single_pages([10, 11, 12, 15, 13]), 3) == Plan {}
+}
+
+test "ribbons stay put when there are enough, and facing pages share one" {
+  expect plan(single_pages([10, 50, 10, 51, 90]), 9) == Plan { starts: [50, 10, 90] }
+}
+
+test "a scarce ribbon goes where it's needed most" {
+  expect plan(single_pages([10, 30, 50, 70, 50, 90, 50]), 1) == Plan { starts: [50] }
+  expect plan(single_pages([10, 30, 50]), 0) == Plan {}
+}
+
+test "a ribbon is moved when that saves a search" {
+  parts = [reading(10, 10), reading(50, 57), reading(90, 90), reading(54, 54)]
+  expect plan(parts, 2) == Plan { starts: [50, 90], moves: [Move { step: 1, ribbon: 0, page: 54 }] }
+  expect plan(parts, 3) == Plan { starts: [50, 90, 54] }
+}
+
+// The rest compares a plan with all that a guest could do, in a book of a few spreads.
+type SmallPage = Int where 1 <= it <= 13
+type Length = Int where 0 <= it <= 5
+type Few = Int where 0 <= it <= 2
+
+// Searches, moves and ribbons, in order of how much they matter.
+type Effort = (Int, Int, Int)
+
+// Every way that the ribbons could lie, as the left-hand page of each.
+fn layouts(ribbon_count: Int) -> List<List<Int>> {
+  if ribbon_count == 0 { return [[]] }
+  layouts(ribbon_count - 1).flat_map(rest => List.filled_by(10, i => rest + [2 * i]))
+}
+
+fn left_page(page: Int) -> Int { page - page % 2 }
+
+fn needs_search(parts: [Pages], step: Int, layout: [Int]) -> Bool {
+  first = left_page(parts[step].first)
+  step > 0 and (first - left_page(parts[step - 1].last)).abs() > 2 and not layout.has(first)
+}
+
+fn least_effort(parts: [Pages], ribbon_count: Int) -> Effort {
+  var best = Map<List<Int>, Effort>()
+  for used in 0..=ribbon_count {
+    for layout in layouts(used) { best[layout] = (0, 0, used) }
+  }
+
+  for step, pages in parts {
+    for layout in best.keys() { best[layout].0 += Int(needs_search(parts, step, layout)) }
+    for ribbon in 0..ribbon_count {
+      for layout, (searches, moves, used) in copy best {
+        if ribbon >= used { continue }
+        for page in pages.first..=pages.last {
+          var moved = copy layout
+          moved[ribbon] = left_page(page)
+          if (searches, moves + 1, used) < best[moved] { best[moved] = (searches, moves + 1, used) }
+        }
+      }
+    }
+  }
+
+  best.values().min() else panic("using no ribbons is always possible")
+}
+
+fn effort_of(parts: [Pages], planned: Plan) -> Effort {
+  var layout = planned.starts.map(page => left_page(page)), searches = 0
+  for step in 0..parts.size {
+    searches += Int(needs_search(parts, step, layout))
+    for move in planned.moves {
+      if move.step == step { layout[move.ribbon] = left_page(move.page) }
+    }
+  }
+
+  (searches, planned.moves.size, planned.starts.size)
+}
+
+test "no way of using the ribbons is less effort" (sizes: List<(SmallPage, Length)>, count: Few) {
+  parts = sizes.map(((first, length)) => Pages { first, last: first + length })
+  planned = plan(parts.map(pages => Wording.printed(pages, "")), count)
+  expect effort_of(parts, planned) == least_effort(parts, count)
+}
