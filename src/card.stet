@@ -1,10 +1,14 @@
 // Works out a guest's card for one service of one day.
 import ./references { Trail, follow, own_text }
+import ./ribbons { Move, Plan }
 import ./shorthand { Ordo, Page, Place, Slot, Wording }
 import ./turns { Turn, spread }
 
-pub data Step { part: Text, wording: Wording, turn: Turn }
-pub data Card { steps: List<Step> }
+// The guest makes the turn first, and then moves ribbons as they read.
+pub data Step { part: Text, wording: Wording, turn: Turn, moves: List<Move> }
+
+// Before the service, the ribbon `colors[i]` is laid at the page `starts[i]`.
+pub data Card { colors: List<Text>, starts: List<Page>, steps: List<Step> }
 
 // The chains that found no text.
 pub data BadReferences { trails: List<Trail> }
@@ -15,25 +19,48 @@ spec fn page_after(steps: [Step]) -> Page? {
   if step.wording is :printed(pages, _) { pages.last } else { page_after(steps[..steps.size - 1]) }
 }
 
+spec fn after_moves(ribbon_pages: [Page], moves: [Move]) -> [Page] {
+  claim result.size == ribbon_pages.size
+
+  move = moves.last() else return ribbon_pages
+  before = after_moves(ribbon_pages, moves[..moves.size - 1])
+  if move.ribbon < before.size { before.with_item_at(move.ribbon, move.page) } else { before }
+}
+
+// Where the ribbons lie after these steps.
+spec fn ribbons_after(starts: [Page], steps: [Step]) -> [Page] {
+  claim result.size == starts.size
+
+  step = steps.last() else return starts
+  after_moves(ribbons_after(starts, steps[..steps.size - 1]), step.moves)
+}
+
 // Whether a guest who has reached `from`, and makes this turn, can see the page `to`.
-spec fn arrives(from: Page?, turn: Turn, to: Page) -> Bool {
+spec fn arrives(from: Page?, ribbon_pages: [Page], turn: Turn, to: Page) -> Bool {
   page = from else return turn is :begin
   match turn {
     :begin => false
     :stay => spread(to) == spread(page)
     :forward => spread(to) == spread(page) + 1
     :back => spread(to) == spread(page) - 1
+    :ribbon(ribbon) => ribbon < ribbon_pages.size and spread(to) == spread(ribbon_pages[ribbon])
     :search => true
   }
 }
 
-// Whether a guest who does just what the steps say begins each part at the right page.
-spec fn can_be_followed(steps: [Step]) -> Bool {
+// Whether a guest who does just what the steps say begins each part at the right page, and only
+// moves a ribbon that was laid, to a page that they have open.
+spec fn can_be_followed(starts: [Page], steps: [Step]) -> Bool {
   step = steps.last() else return true
   before = steps[..steps.size - 1]
-  can_be_followed(before) and match step.wording {
-    :printed(pages, _) => arrives(page_after(before), step.turn, pages.first)
+  is_turn_right = match step.wording {
+    :printed(pages, _) =>
+      arrives(page_after(before), ribbons_after(starts, before), step.turn, pages.first)
     :omitted => step.turn is :stay
+  }
+
+  can_be_followed(starts, before) and is_turn_right and every move in step.moves {
+    move.ribbon < starts.size and ribbons.shows(step.wording, move.page)
   }
 }
 
@@ -67,9 +94,17 @@ pub fn make(ordo: Ordo, day: Str, service: Str) -> Card {
     }
   }
 
-  claim if succeeds { can_be_followed(result.steps) }
+  // It lays only the book's own ribbons, and its steps use no others.
+  claim if succeeds {
+    result.starts.size <= ordo.ribbons.size and result.colors == ordo.ribbons[..result.starts.size]
+  }
 
-  direct(ordo.services[service], resolve(ordo, ordo.places(day, service)))
+  claim if succeeds { can_be_followed(result.starts, result.steps) }
+
+  wordings = resolve(ordo, ordo.places(day, service))
+  plan = ribbons.plan(wordings, ordo.ribbons.size)
+  steps = direct(ordo.services[service], wordings, plan)
+  Card { colors: ordo.ribbons[..plan.starts.size], starts: plan.starts, steps }
 }
 
 fn resolve(ordo: Ordo, places: [Place]) -> List<Wording> {
@@ -94,24 +129,40 @@ fn resolve(ordo: Ordo, places: [Place]) -> List<Wording> {
   wordings
 }
 
-fn direct(parts: [Text], wordings: [Wording]) -> Card {
+// Walks through the service as a guest would. Each turn comes from where the ribbons really lie, so
+// a poor plan could cost a guest a search, but couldn't send them to the wrong page.
+fn direct(parts: [Text], wordings: [Wording], plan: Plan) -> List<Step> {
   require parts.size == wordings.size
-  claim result.steps.map(step => step.part) == parts
-  claim result.steps.map(step => step.wording) == wordings
-  claim can_be_followed(result.steps)
+  proved require ribbons.is_possible(plan, wordings)
+  claim result.map(step => step.part) == parts
+  claim result.map(step => step.wording) == wordings
+  claim can_be_followed(plan.starts, result)
 
-  var steps = List<Step>(), open: Page? = none
+  var steps = List<Step>(), open: Page? = none, ribbon_pages = copy plan.starts
   for at, wording in wordings {
-    invariant can_be_followed(steps) and open == page_after(steps)
+    invariant can_be_followed(plan.starts, steps)
+    invariant open == page_after(steps) and ribbon_pages == ribbons_after(plan.starts, steps)
 
     var turn = Turn.stay
     if wording is :printed(pages, _) {
-      turn = turns.between(open, pages.first)
+      turn = turns.between(open, pages.first, ribbon_pages)
       open = pages.last
     }
 
-    steps.push(Step { part: parts[at], wording, turn })
+    moves = plan.moves.filter(move => move.step == at)
+    make_moves(edit ribbon_pages, moves)
+    steps.push(Step { part: parts[at], wording, turn, moves })
   }
 
-  Card { steps }
+  steps
+}
+
+fn make_moves(edit ribbon_pages: List<Page>, moves: [Move]) {
+  claim ribbon_pages == after_moves(old ribbon_pages, moves)
+
+  for at, move in moves {
+    invariant ribbon_pages == after_moves(old ribbon_pages, moves[..at])
+
+    ribbon_pages[move.ribbon] = move.page
+  }
 }

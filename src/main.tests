@@ -162,10 +162,13 @@ test "a card takes the nearest text in each chain, and keeps its place over an o
     Ash wednesday
     Lauds
 
+    Before the service
+      Put the red ribbon at page 300.
+
     1. Psalms
        Begin on page 10. Read on to page 11.
     2. Hymn
-       Find page 300. Read on to page 301.
+       Go to the red ribbon, at page 300. Read on to page 301.
     3. Te deum
        Not said today.
     4. Collect
@@ -189,5 +192,45 @@ test "a service with bad references gets no card, and each is reported" with sce
   with_lines(broken_day, () => {
     expect run_command("card ordo broken lauds") == CommandResult { exit_code: 1, stderr }
     expect run_command("card ordo sunday lauds").exit_code == 0
+  })
+}
+
+test "with too few ribbons, a card moves one and gives the rest by number" with scenarios {
+  lines = """
+    service vigils: opening antiphon psalms antiphon reading collect
+    day feast: A feast
+      vigils.opening 1
+      vigils.antiphon 700
+      vigils.psalms 200-209
+      vigils.reading 205
+      vigils.collect 900
+    """
+
+  stdout = """
+    A feast
+    Vigils
+
+    Before the service
+      Put the red ribbon at page 700.
+      Put the green ribbon at page 200.
+
+    1. Opening
+       Begin on page 1.
+    2. Antiphon
+       Go to the red ribbon, at page 700.
+    3. Psalms
+       Go to the green ribbon, at page 200. Read on to page 209.
+       While page 205 is open, move the green ribbon there.
+    4. Antiphon
+       Go to the red ribbon, at page 700.
+    5. Reading
+       Go to the green ribbon, at page 205.
+    6. Collect
+       Find page 900.
+
+    """
+
+  with_lines(lines, () => {
+    expect run_command("card ordo feast vigils") == CommandResult { stdout }
   })
 }

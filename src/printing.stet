@@ -16,31 +16,51 @@ fn label(name: Str) -> Text {
 
 expect label("our-father") == "Our father" and label("épître") == "Épître"
 
-fn turn_text(turn: Turn, page: Page) -> Text {
+fn turn_text(turn: Turn, page: Page, colors: [Text]) -> Text {
   match turn {
     :begin => "Begin on page {page}."
     :stay => "Look at page {page}, which is already open."
     :forward => "Turn the page, to {page}."
     :back => "Turn back one page, to {page}."
+    :ribbon(ribbon) => "Go to the {colors[ribbon]} ribbon, at page {page}."
     :search => "Find page {page}."
   }
 }
 
 // The step's heading, and then what to do.
-fn step_lines(step: Step) -> List<Text> {
+fn step_lines(step: Step, colors: [Text]) -> List<Text> {
   :printed(pages, title) = step.wording else return [label(step.part), "Not said today."]
 
-  var action = turn_text(step.turn, pages.first)
+  heading = if title.is_empty() { label(step.part) } else { "{label(step.part)}: {title}" }
+  var action = turn_text(step.turn, pages.first, colors)
   if pages.last > pages.first { action.add(" Read on to page {pages.last}.") }
-  [if title.is_empty() { label(step.part) } else { "{label(step.part)}: {title}" }, action]
+
+  var lines: List<Text> = [heading, action]
+  for move in step.moves {
+    lines.push("While page {move.page} is open, move the {colors[move.ribbon]} ribbon there.")
+  }
+
+  lines
+}
+
+fn preparation(guide: Card) -> Text {
+  if guide.starts.is_empty() { return "" }
+
+  var text = "Before the service\n"
+  for ribbon, page in guide.starts {
+    text.add("  Put the {guide.colors[ribbon]} ribbon at page {page}.\n")
+  }
+
+  text + "\n"
 }
 
 pub fn card_text(day: Str, day_title: Str, service: Str, guide: Card) -> Text {
   var text = "{if day_title.is_empty() { label(day) } else { day_title }}\n{label(service)}\n\n"
+  text.add(preparation(guide))
 
   width = "{guide.steps.size}. ".size
   for at, step in guide.steps {
-    for row, line in step_lines(step) {
+    for row, line in step_lines(step, guide.colors) {
       margin = if row == 0 { "{at + 1}. " } else { "" }
       text.add("{margin.pad_start(width)}{line}\n")
     }
