@@ -8,9 +8,9 @@ common ordinary
   lauds.opening       12: O God, come to my assistance
   lauds.benedictus    16-17
   lauds.our-father    20
-  vespers.opening     < ordinary lauds.opening
+  vespers.opening     12: O God, come to my assistance
   vespers.magnificat  18-19
-  vespers.our-father  < ordinary lauds.our-father
+  vespers.our-father  20
   vespers.blessing    21
 
 day sunday < ordinary: Sunday

@@ -23,6 +23,18 @@ abbey=$(dirname "$0")/../examples/abbey.ordo
 expect_exit 0 "$PROGRAM" days "$abbey"
 expect_text out 'st-benedict      Saint Benedict, Abbot'
 
+expect_exit 0 "$PROGRAM" check "$abbey"
+expect_exit 0 "$PROGRAM" compare "$abbey"
+expect_text out 'Compared 4 days: 2 simple, 2 with longer chains, 0 with bad references.'
+
+expect_exit 0 "$PROGRAM" card "$abbey" st-benedict lauds
+expect_text out 'Hymn: Inter aeternas'
+
+sed 's/common monks < sunday/common monks < st-benedict/' "$abbey" > circle
+expect_exit 1 "$PROGRAM" card circle st-benedict lauds
+expect_text err 'st-benedict lauds.psalms: circular reference: st-benedict < monks < st-benedict'
+test ! -s out
+
 expect_exit 2 "$PROGRAM" days missing
 expect_text err 'no such file or folder'
 

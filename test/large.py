@@ -1,0 +1,44 @@
+#!/usr/bin/env python3
+"""Runs the built program, $PROGRAM, on files far larger than an abbey's."""
+import os
+import random
+import subprocess
+import time
+
+random.seed(1)
+
+
+def run(lines, command, *operands, exit_code=0):
+    with open("ordo", "w") as file:
+        file.write("\n".join(["ribbons: red green gold blue white", *lines]))
+
+    start = time.monotonic()
+    done = subprocess.run([os.environ["PROGRAM"], command, "ordo", *operands], capture_output=True, text=True)
+    print(f"{command}, {len(lines)} lines: {time.monotonic() - start:.1f} s")
+    assert done.returncode == exit_code, done.stderr[:1000]
+    return done.stdout + done.stderr
+
+
+# Three years of days, with eight services of twenty parts. Chains are up to ten references long.
+parts = [f"part{n}" for n in range(20)]
+slots = [f"service{n}.{part}" for n in range(8) for part in parts]
+years = [f"service service{n}: {' '.join(parts)}" for n in range(8)]
+years += ["day day1", *(f"{slot} {random.randint(1, 2000)}" for slot in slots)]
+for n in range(2, 1101):
+    years += [f"day day{n} < day{n // 2}", *(f"{slot} {n}" for slot in random.sample(slots, 30))]
+
+assert len(run(years, "days").splitlines()) == 1100
+assert run(years, "check") == "No reference is circular or missing.\n"
+assert "3 simple, 1097 with longer chains, 0 with bad references.\nFound 0 " in run(years, "compare")
+assert "20. Part19" in run(years, "card", "day1100", "service7")
+
+# One chain through 100,000 entries, which first ends at a text and then goes in a circle.
+chain = ["service lauds: hymn", "day 0 < 1", *(f"common {n} < {n + 1}" for n in range(1, 100_000))]
+assert "Begin on page 7." in run([*chain, "common 100000", "lauds.hymn 7"], "card", "0", "lauds")
+assert "circular reference" in run([*chain, "common 100000 < 0"], "trace", "0", "lauds", exit_code=1)
+
+# A service of 500 parts, which keeps coming back to the same forty spreads.
+service = [f"service vigils: {' '.join(f'part{n}' for n in range(500))}", "day easter"]
+service += [f"vigils.part{n} {10 * random.randint(1, 40)}" for n in range(500)]
+card = run(service, "card", "easter", "vigils")
+assert "500. Part499" in card and card.count("Put the") == 5
