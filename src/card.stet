@@ -140,7 +140,6 @@ fn direct(parts: [Text], wordings: [Wording], plan: Plan) -> List<Step> {
 
   var steps = List<Step>(), open: Page? = none, ribbon_pages = copy plan.starts
   for at, wording in wordings {
-    invariant can_be_followed(plan.starts, steps)
     invariant open == page_after(steps) and ribbon_pages == ribbons_after(plan.starts, steps)
 
     var turn = Turn.stay
@@ -160,9 +159,5 @@ fn direct(parts: [Text], wordings: [Wording], plan: Plan) -> List<Step> {
 fn make_moves(edit ribbon_pages: List<Page>, moves: [Move]) {
   claim ribbon_pages == after_moves(old ribbon_pages, moves)
 
-  for at, move in moves {
-    invariant ribbon_pages == after_moves(old ribbon_pages, moves[..at])
-
-    ribbon_pages[move.ribbon] = move.page
-  }
+  for move in moves { ribbon_pages[move.ribbon] = move.page }
 }

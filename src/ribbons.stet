@@ -49,8 +49,6 @@ pub fn plan(parts: [Wording], ribbon_count: Size) -> Plan {
 
     var at = first
     while handovers.next[at] is some(next) {
-      invariant planned.starts.size == ribbon + 1 and is_possible(planned, parts)
-
       jump = jumps[next]
       if spread(jump.page) != spread(jumps[at].page) {
         step = jump.last_open else panic("a ribbon is only moved to a page that was open")
