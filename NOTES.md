@@ -15,3 +15,24 @@
 4. A circular or missing reference is reported, and no page is ever guessed.
 5. If I do what my card says, the book is open at the right page for every part.
 6. A simple day reads just as it did with the old Python reader.
+
+## Other rules
+- Even pages are on the left, and two facing pages share a ribbon.
+- No ribbon is spent on the first part, or on a page that's one leaf forward or back. A ribbon only
+  serves the two pages where it lies.
+- Ribbons are handed out in the order that the file lists them. `ribbons:` alone means none.
+- A line that borrows overrides the day's base, as its own text would. If its reference is bad,
+  that's reported, and the base isn't used in its place.
+- A reference means the entry that it names, even when another day reaches it by borrowing.
+- A chain is circular when it comes back to the same part of the same entry, so a day may borrow
+  from another part of itself.
+- A bad reference stops only the cards that depend on it. `check` also reports those that no card
+  depends on.
+- Every day has every service. A part that's left out is still on the card, as "Not said today."
+- A line that can't be read, a part that its service doesn't list, or anything defined twice makes
+  the whole file unusable. The first such line is reported.
+- A service has to be listed before its parts are used. Entries may come in any order.
+- Names are letters, digits, hyphens and underscores, and case matters. On a card, a hyphen in a
+  name becomes a space, except in a ribbon's. A comment takes a whole line.
+- A day is simple if each of its texts is at most one reference away. `compare` expects the old
+  reader to match on every such text, on any day, and to have no answer for the others.
