@@ -1,13 +1,17 @@
-import ./samples { Name, Part, Sample }
+import ./samples { Name, Sample }
 import ./shorthand { Pages }
 
-test "the readers agree, and the simple days are those of the model" (sample: Sample) {
-  comparison = compare(Store.parse(sample.source()))
-  expect comparison.differences == []
-  for i, kind in comparison.days {
-    ends = Part.all.map(part => sample.look_up(Name.all[i], part))
-    expect (kind is :simple)
-      == ends.all(((end, depth)) => depth <= 1 and not end.contains("missing"))
+fn expected_reach(sample: Sample, day: Name) -> Reach {
+  lookups = sample.all_spots(day).map(spot => sample.look_up(spot))
+  if lookups.all(lookup => lookup.is_simple()) { return :simple }
+  if lookups.all(lookup => lookup.is_found) { :longer } else { :broken }
+}
+
+test "the readers agree, and each day is of the kind that the model says" (drawn: Sample) {
+  for sample in [drawn, drawn.mended()] {
+    comparison = compare(Store.parse(sample.source()))
+    expect comparison.differences == []
+    expect comparison.days == sample.days().map(day => expected_reach(sample, day))
   }
 }
 

@@ -1,51 +1,129 @@
 // Generates small shorthand files, whose entries often refer to each other, and has a model of what
-// they mean.
+// they mean. The model shares no code with the program.
 
 // The entry `lost` is never written, so a reference to it is missing.
 pub type Name = a | b | c | d | lost
-pub type Part = hymn | collect
-pub type Note = blank | printed | omitted | borrowed(Name, Part)
-pub data Day { base: Name?, hymn: Note, collect: Note }
-pub data Sample { days: [Day; 4] }
+pub type Service = lauds | vespers
+pub type Part = antiphon | hymn | collect
 
-fn Day.note(self, part: Part) -> Note {
-  if part is :hymn { @hymn } else { @collect }
-}
+// A service may repeat a part, or not have it at all.
+type Order = List<Part> where 1 <= it.size <= 8
+
+type Note = blank | printed | omitted | same_part(Name) | borrowed(Spot)
+
+// `notes` has a row for each service, and in it a note for each part.
+data Draft { is_common: Bool, base: Name?, notes: [[Note; 3]; 2] }
+
+pub data Sample { orders: [Order; 2], drafts: [Draft; 4] }
+
+// One part of one service in one entry.
+pub data Spot { name: Name, service: Service, part: Part }
+
+pub fn Spot.slot_text(self) -> Text { "{@service}.{@part}" }
 
 // Each text has a page of its own, so a page shows where it came from.
-fn page_of(name: Name, part: Part) -> Int { 10 * (Int(name) + 1) + Int(part) }
+fn Spot.page(self) -> Int { 1 + 3 * (6 * Int(@name) + 3 * Int(@service) + Int(@part)) }
+
+pub fn Sample.names(self) -> List<Name> { Name.all[..@drafts.size] }
+pub fn Sample.days(self) -> List<Name> { @names().filter(name => not @drafts[Int(name)].is_common) }
+pub fn Sample.base(self, name: Name) -> Name? { try @drafts.get(Int(name))?.base }
+
+// A service's parts in the abbey's order.
+pub fn Sample.spots(self, name: Name, service: Service) -> List<Spot> {
+  @orders[Int(service)].map(part => Spot { name, service, part })
+}
+
+// Each part of each service, once.
+pub fn Sample.all_spots(self, name: Name) -> List<Spot> {
+  Set.of(Service.all.flat_map(service => @spots(name, service))).keys()
+}
+
+// The parts that an entry has a line for. The file has them in the opposite order to the abbey's.
+pub fn Sample.written_spots(self, name: Name) -> List<Spot> {
+  @all_spots(name).filter(spot => @note(spot) is not :blank).reversed()
+}
+
+fn Sample.note(self, spot: Spot) -> Note {
+  if not @orders[Int(spot.service)].has(spot.part) { return :blank }
+  @drafts[Int(spot.name)].notes[Int(spot.service)][Int(spot.part)]
+}
+
+fn Sample.line_text(self, spot: Spot) -> Text {
+  match @note(spot) {
+    :blank => panic("a blank note has no line")
+    :printed => "{spot.page()}"
+    :omitted => "omit"
+    :same_part(lender) => "< {lender}"
+    :borrowed(lent) => "< {lent.name} {lent.slot_text()}"
+  }
+}
 
 pub fn Sample.source(self) -> Text {
-  var text = "ribbons: red\nservice lauds: hymn collect\n"
-  for i, day in @days {
-    name = Name.all[i]
-    text.add(if day.base is some(base) { "day {name} < {base}\n" } else { "day {name}\n" })
-    for part in Part.all {
-      match day.note(part) {
-        :blank => {}
-        :printed => text.add("lauds.{part} {page_of(name, part)}\n")
-        :omitted => text.add("lauds.{part} omit\n")
-        :borrowed(lender, lent) => text.add("lauds.{part} < {lender} lauds.{lent}\n")
-      }
-    }
+  var text = "ribbons: red\n"
+  for service in Service.all {
+    text.add("service {service}: {@orders[Int(service)].map(part => part.name).join(" ")}\n")
+  }
+
+  for name in @names() {
+    text.add(if @days().has(name) { "day {name}" } else { "common {name}" })
+    if @base(name) is some(base) { text.add(" < {base}") }
+    text.add("\n")
+    for spot in @written_spots(name) { text.add("  {spot.slot_text()} {@line_text(spot)}\n") }
   }
 
   text
 }
 
-// The page or the fault that a part leads to, and how many references that takes. There are only
-// eight places, so a longer chain has gone in a circle.
-pub fn Sample.look_up(self, name: Name, part: Part, depth: Int = 0) -> (Text, Int) {
-  if depth > 8 { return ("circular reference", depth) }
-  day = @days.get(Int(name)) else return ("missing entry", depth)
-  match day.note(part) {
-    :printed => ("{page_of(name, part)}", depth)
-    :omitted => ("omitted", depth)
-    :borrowed(lender, lent) => @look_up(lender, lent, depth + 1)
-    :blank => if day.base is some(base) {
-      @look_up(base, part, depth + 1)
+// `chain` has each spot that was looked at, and `end` is the pages, "omitted" or what's wrong.
+pub data Lookup { chain: List<Spot>, end: Text, is_found: Bool = false }
+
+pub fn Sample.look_up(self, spot: Spot, earlier: [Spot] = []) -> Lookup {
+  chain = earlier + [spot]
+  if earlier.has(spot) { return Lookup { chain, end: "circular reference" } }
+  if spot.name is :lost { return Lookup { chain, end: "missing entry" } }
+  match @note(spot) {
+    :printed => Lookup { chain, end: "{spot.page()}", is_found: true }
+    :omitted => Lookup { chain, end: "omitted", is_found: true }
+    :same_part(lender) => @look_up(Spot { ..spot, name: lender }, chain)
+    :borrowed(lent) => @look_up(lent, chain)
+    :blank => if @base(spot.name) is some(base) {
+      @look_up(Spot { ..spot, name: base }, chain)
     } else {
-      ("missing text", depth)
+      Lookup { chain, end: "missing text" }
     }
   }
+}
+
+pub fn Lookup.is_simple(self) -> Bool { @is_found and @chain.size <= 2 }
+
+pub fn Lookup.chain_text(self) -> Text {
+  links = List.filled_by(@chain.size, i => {
+    spot = @chain[i]
+    is_same_slot = i == 0 or spot.slot_text() == @chain[i - 1].slot_text()
+    if is_same_slot { "{spot.name}" } else { "{spot.name} {spot.slot_text()}" }
+  })
+
+  links.join(" < ")
+}
+
+pub fn Lookup.fault_text(self) -> Text {
+  "{@chain[0].name} {@chain[0].slot_text()}: {@end}: {@chain_text()}"
+}
+
+// Most drawn days have a bad reference somewhere. This gives a text to the last spot that could
+// have one on each broken chain, so every part is found, and long chains stay long.
+pub fn Sample.mended(self) -> Sample {
+  var sample = copy self
+  for name in @names() {
+    for spot in @all_spots(name) {
+      lookup = sample.look_up(spot)
+      if lookup.is_found { continue }
+      last = lookup.chain.last_where(
+        link => link.name is not :lost and @all_spots(link.name).has(link)
+      ) else spot
+      sample.drafts[Int(last.name)].notes[Int(last.service)][Int(last.part)] = :printed
+    }
+  }
+
+  sample
 }
