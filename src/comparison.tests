@@ -1,5 +1,6 @@
-import ./samples { Name, Sample }
-import ./shorthand { Pages }
+import ./faulty_reader { FaultyReader }
+import ./samples { Name, Sample, Service }
+import ./shorthand { Pages, Shorthand }
 
 fn expected_reach(sample: Sample, day: Name) -> Reach {
   lookups = sample.all_spots(day).map(spot => sample.look_up(spot))
@@ -17,6 +18,21 @@ test "the readers agree, and each day is of the kind that the model says" (drawn
 
 fn page(number: shorthand.Page, title: Str = "") -> Wording {
   :printed(Pages { first: number, last: number }, title)
+}
+
+test "a difference is found in every service of every day" (sample: Sample) {
+  var expected = List<Text>()
+  for day in sample.days() {
+    for service in Service.all {
+      spot = sample.spots(day, service).last() else panic("a service has a part")
+      expected.push("{day} {spot.slot_text()}: was 999")
+    }
+  }
+
+  with Shorthand = FaultyReader {} {
+    found = compare(Store.parse(sample.source())).differences
+    expect found.map(line => copy line.cut(',').0) == expected
+  }
 }
 
 test "each way that the old reader could differ is reported" {

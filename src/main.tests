@@ -1,5 +1,7 @@
 // These tests run the real main, and the real Python, on a simulated machine.
 import server/scenarios { CommandResult, run_command, start_command, write_file }
+import ./faulty_reader { FaultyReader }
+import ./shorthand { Shorthand }
 
 const book = """
   ribbons: red green
@@ -112,6 +114,22 @@ test "compare counts each kind of day" with scenarios {
   with_lines("{broken_day}\nday monday < sunday", () => {
     expect run_command("compare ordo") == CommandResult { stdout }
   })
+}
+
+test "compare prints each difference, and exits with 1" with scenarios {
+  stdout = """
+    sunday lauds.collect: was 999, is 14, by sunday
+    lent-1 lauds.collect: was 999, is 9, by lent-1
+    Compared 2 days: 1 simple, 1 with longer chains, 0 with bad references.
+    Found 2 differences.
+
+    """
+
+  with Shorthand = FaultyReader {} {
+    scenarios.run(main, autostart: false, files: [("ordo", book)], () => {
+      expect run_command("compare ordo") == CommandResult { exit_code: 1, stdout }
+    })
+  }
 }
 
 test "check passes a sound file" with scenarios {
