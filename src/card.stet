@@ -49,7 +49,7 @@ spec fn arrives(from: Page?, ribbon_pages: [Page], turn: Turn, to: Page) -> Bool
 }
 
 // Whether a guest who does just what the steps say begins each part at the right page, and only
-// moves a ribbon that was laid, to a page that they have open.
+// moves a ribbon that was laid, to a page that they have open and haven't yet passed.
 spec fn can_be_followed(starts: [Page], steps: [Step]) -> Bool {
   step = steps.last() else return true
   before = steps[..steps.size - 1]
@@ -59,9 +59,11 @@ spec fn can_be_followed(starts: [Page], steps: [Step]) -> Bool {
     :omitted => step.turn is :stay
   }
 
-  can_be_followed(starts, before) and is_turn_right and every move in step.moves {
+  are_moves_right = ribbons.is_in_reading_order(step.moves) and every move in step.moves {
     move.ribbon < starts.size and ribbons.shows(step.wording, move.page)
   }
+
+  can_be_followed(starts, before) and is_turn_right and are_moves_right
 }
 
 spec fn place_of(day: Str, service: Str, part: Str) -> Place {
@@ -133,7 +135,7 @@ fn resolve(ordo: Ordo, places: [Place]) -> List<Wording> {
 // a poor plan could cost a guest a search, but couldn't send them to the wrong page.
 fn direct(parts: [Text], wordings: [Wording], plan: Plan) -> List<Step> {
   require parts.size == wordings.size
-  proved require ribbons.is_possible(plan, wordings)
+  proved require ribbons.is_possible(plan, wordings) and ribbons.is_in_reading_order(plan.moves)
   claim result.map(step => step.part) == parts
   claim result.map(step => step.wording) == wordings
   claim can_be_followed(plan.starts, result)

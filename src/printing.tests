@@ -8,6 +8,7 @@ type Few = Int where 0 <= it <= 3
 const colors: List<Text> = ["red", "green", "gold"]
 
 // Pages are kept as the left-hand one of their spread. `heard` has an item for each part.
+// `first_open` is the earliest spread of this part that the guest hasn't yet read past.
 type Guest {
   open: Int = -1,
   first_open: Int = -1,
@@ -30,6 +31,7 @@ fn Guest.obey(edit self, line: Str) {
     ["While", ..] => {
       expect @ribbons.has(color) and @first_open <= left_page(pages[0]) <= @open
       @ribbons[color] = left_page(pages[0])
+      @first_open = left_page(pages[0])
       return
     }
     [_, "Part", number] => return @heard.push("{number}")
@@ -71,4 +73,22 @@ test "a guest who obeys the card is never lost" (parts: List<(SmallPage, Length)
 
   expect guest.heard == lines
   expect guest.ribbons.keys().all(color => colors[..count].has(color))
+}
+
+test "two moves in one part come in the order of their pages" {
+  (reading, collect) = each((205, 215), (215, 205))
+  source = """
+    ribbons: red green
+    service lauds: opening hymn psalms reading collect
+    day feast
+      lauds.opening 1
+      lauds.hymn 100
+      lauds.psalms 200-220
+      lauds.reading {reading}
+      lauds.collect {collect}
+    """
+
+  text = card_text("feast", "", "lauds", card.make(Store.parse(source).ordo(), "feast", "lauds"))
+  moves = text.lines().filter(line => line.contains("move")).map(line => line.cut(',').0.trim())
+  expect moves.join(". ") == "While page 205 is open. While page 215 is open"
 }

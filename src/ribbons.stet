@@ -33,9 +33,17 @@ pub spec fn is_possible(planned: Plan, parts: [Wording]) -> Bool {
   }
 }
 
+// Whether a guest who reads forward, and makes these moves in turn, never has to go back for one.
+pub spec fn is_in_reading_order(moves: [Move]) -> Bool {
+  every later in 0..moves.size {
+    every earlier in 0..later { moves[earlier].page <= moves[later].page }
+  }
+}
+
 pub fn plan(parts: [Wording], ribbon_count: Size) -> Plan {
   claim result.starts.size <= ribbon_count
   claim is_possible(result, parts)
+  claim is_in_reading_order(result.moves)
 
   jumps = find_jumps(parts)
   handovers = choose_handovers(jumps, ribbon_count)
