@@ -35,16 +35,19 @@ spec fn ribbons_after(starts: [Page], steps: [Step]) -> [Page] {
   after_moves(ribbons_after(starts, steps[..steps.size - 1]), step.moves)
 }
 
-// Whether a guest who has reached `from`, and makes this turn, can see the page `to`.
+// Whether a guest who has reached `from`, and makes this turn, can see the page `to`. It has to be
+// the easiest way there too, or a card that only ever said "Find page" would do.
 spec fn arrives(from: Page?, ribbon_pages: [Page], turn: Turn, to: Page) -> Bool {
   page = from else return turn is :begin
+  is_far = spread(to) > spread(page) + 1 or spread(to) < spread(page) - 1
   match turn {
     :begin => false
     :stay => spread(to) == spread(page)
     :forward => spread(to) == spread(page) + 1
     :back => spread(to) == spread(page) - 1
-    :ribbon(ribbon) => ribbon < ribbon_pages.size and spread(to) == spread(ribbon_pages[ribbon])
-    :search => true
+    :ribbon(ribbon) =>
+      is_far and ribbon < ribbon_pages.size and spread(to) == spread(ribbon_pages[ribbon])
+    :search => is_far and every marked in ribbon_pages { spread(marked) != spread(to) }
   }
 }
 
