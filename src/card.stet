@@ -81,6 +81,22 @@ pub fn make(ordo: Ordo, day: Str, service: Str) -> Card {
     follow(ordo, place_of(day, service, part)).end is not :found(_)
   }
 
+  // A refusal has the chain of every such part, and only those.
+  claim if fails BadReferences { trails } {
+    every part in ordo.services[service] {
+      trail = follow(ordo, place_of(day, service, part))
+      if trail.end is not :found(_) { trails.has(trail) }
+    }
+  }
+
+  claim if fails BadReferences { trails } {
+    every trail in trails {
+      trail.end is not :found(_) and any part in ordo.services[service] {
+        trail == follow(ordo, place_of(day, service, part))
+      }
+    }
+  }
+
   // It lists every part, exactly in the abbey's order.
   claim if succeeds {
     result.steps.map(step => step.part) == ordo.services[service]
