@@ -59,7 +59,9 @@ pub fn plan(parts: [Wording], ribbon_count: Size) -> Plan {
     while handovers.next[at] is some(next) {
       jump = jumps[next]
       if spread(jump.page) != spread(jumps[at].page) {
-        step = jump.last_open else panic("a ribbon is only moved to a page that was open")
+        // Without this step, `is_possible` could hold just because a bad plan stops the program.
+        prove jump.last_open is not none
+        step = jump.last_open else never
         planned.moves.push(Move { step, ribbon, page: jump.page })
       }
 
@@ -99,8 +101,20 @@ data Handovers { firsts: List<Size>, next: List<Size?> }
 // it's its own giver, which means that it has no ribbon, and so has none to pass on.
 data Offer { giver: Size, jump: Size, cost: Int }
 
+// Whether `to` is a later jump than `from`, and is to the same spread or to one that has been open.
+spec fn can_hand_over(jumps: [Jump], from: Size, to: Size) -> Bool {
+  from < to < jumps.size
+    and (spread(jumps[from].page) == spread(jumps[to].page) or jumps[to].last_open is not none)
+}
+
 // The givers are numbered with the jumps first, and then the ribbons.
 fn list_offers(jumps: [Jump], ribbon_count: Size) -> List<Offer> {
+  claim every offer in result {
+    offer.giver >= jumps.size
+      or offer.giver == offer.jump
+      or can_hand_over(jumps, offer.giver, offer.jump)
+  }
+
   // Each of these costs more than a whole plan could spend on those above it.
   lay_cost = 1
   move_cost = ribbon_count + 1
@@ -127,6 +141,9 @@ fn list_offers(jumps: [Jump], ribbon_count: Size) -> List<Offer> {
 
 fn choose_handovers(jumps: [Jump], ribbon_count: Size) -> Handovers {
   claim result.firsts.size <= ribbon_count
+  claim every from, next in result.next {
+    if next is some(to) { can_hand_over(jumps, from, to) }
+  }
 
   useful_count = min(ribbon_count, jumps.size)
   taker = cheapest_takers(list_offers(jumps, useful_count), jumps.size + useful_count, jumps.size)
@@ -140,6 +157,11 @@ fn choose_handovers(jumps: [Jump], ribbon_count: Size) -> Handovers {
 // Returns the jump that each giver gives to.
 fn cheapest_takers(offers: [Offer], giver_count: Size, jump_count: Size) -> List<Size?> {
   claim result.size == giver_count
+  claim every giver, taken in result {
+    if taken is some(jump) {
+      any offer in offers { offer.giver == giver and offer.jump == jump }
+    }
+  }
 
   // The nodes are the givers, the jumps, the source and the sink. The offers are the first edges.
   source = giver_count + jump_count
