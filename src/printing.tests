@@ -1,78 +1,47 @@
 // A guest follows the printed words alone, in a book of a few pages.
+import ./guest { Guest, attend }
 import ./shorthand { Store }
 
 type SmallPage = Int where 1 <= it <= 19
 type Length = Int where 0 <= it <= 5
 type Few = Int where 0 <= it <= 3
 
-const colors: List<Text> = ["red", "green", "gold"]
+// A part's first page and how many more it has, or none if it's omitted.
+type Reading = (Int, Int)?
 
-// Pages are kept as the left-hand one of their spread. `heard` has an item for each part.
-// `first_open` is the earliest spread of this part that the guest hasn't yet read past.
-type Guest {
-  open: Int = -1,
-  first_open: Int = -1,
-  ribbons: Map<Text, Int> = Map(),
-  heard: List<Text> = [],
-}
-
-fn left_page(page: Int) -> Int { page - page % 2 }
-
-fn Guest.obey(edit self, line: Str) {
-  words = line.words().map(word => word.trim_chars(ascii_set(".,")))
-  pages = words.filter_map(word => word.to_int())
-  color = words.first_where(word => colors.has(word)) else ""
-  match words[..] {
-    ["Put", ..] => {
-      expect @heard.is_empty() and not @ribbons.has(color)
-      @ribbons[color] = left_page(pages[0])
-      return
+// Has a guest follow the card for these parts, and expects them to hear each one.
+fn attend_service(parts: [Reading], ribbon_count: Size) -> Guest {
+  var lines = List<Text>(), expected = List<Text>()
+  for at, part in parts {
+    (written, heard) = match part {
+      none => ("omit", "omitted")
+      some((first, 0)) => ("{first}-{first}", "{first}")
+      some((first, length)) => ("{first}-{first + length}", "{first}-{first + length}")
     }
-    ["While", ..] => {
-      expect @ribbons.has(color) and @first_open <= left_page(pages[0]) <= @open
-      @ribbons[color] = left_page(pages[0])
-      @first_open = left_page(pages[0])
-      return
-    }
-    [_, "Part", number] => return @heard.push("{number}")
-    ["Not", "said", "today"] => return @heard[@heard.size - 1].add(" omit")
-    ["Begin", ..] | ["Find", ..] => @open = left_page(pages[0])
-    ["Turn", "the", ..] => @open += 2
-    ["Turn", "back", ..] => @open -= 2
-    ["Go", ..] => @open = @ribbons[color]
-    ["Look", ..] => {}
-    else => panic("the guest doesn't understand: {line}")
+
+    lines.push("lauds.part-{at} {written}")
+    expected.push("Part {at} {heard}")
   }
 
-  expect @open == left_page(pages[0])
-  last = pages[pages.size - 1]
-  @heard[@heard.size - 1].add(" {pages[0]}-{last}")
-  @first_open = @open
-  @open = left_page(last)
+  colors = List.filled_by(ribbon_count, at => "color-{at}")
+  order = List.filled_by(parts.size, at => "part-{at}").join(" ")
+  entry = lines.reversed().join("\n")
+  source = "ribbons: {colors.join(" ")}\nservice lauds: {order}\nday feast\n{entry}"
+  text = card_text("feast", "", "lauds", card.make(Store.parse(source).ordo(), "feast", "lauds"))
+
+  visitor = attend(text)
+  expect visitor.heard == expected
+  expect visitor.colors() == colors.first_items(visitor.colors().size)
+  visitor
 }
 
 test "a guest who obeys the card is never lost" (parts: List<(SmallPage, Length)?>, count: Few) {
-  if parts.is_empty() { return }
+  if not parts.is_empty() { _ = attend_service(parts.map(part => Reading(part)), count) }
+}
 
-  var lines = List<Text>()
-  for at, part in parts {
-    lines.push(
-      if part is some((first, length)) { "{at} {first}-{first + length}" } else { "{at} omit" }
-    )
-  }
-
-  order = List.filled_by(parts.size, at => "part-{at}").join(" ")
-  entry = lines.reversed().map(line => "lauds.part-{line}").join("\n")
-  source = "ribbons: {colors[..count].join(" ")}\nservice lauds: {order}\nday feast\n{entry}"
-  text = card_text("feast", "", "lauds", card.make(Store.parse(source).ordo(), "feast", "lauds"))
-
-  var guest = Guest {}
-  for line in text.lines()[2..] {
-    if not line.is_blank() and line != "Before the service" { guest.obey(line) }
-  }
-
-  expect guest.heard == lines
-  expect guest.ribbons.keys().all(color => colors[..count].has(color))
+test "a guest can be sent to the last page that a book can have" {
+  last = Int.max_value()
+  expect attend_service([(1, 0), (last, 0), (1, last - 1), (last - 2, 2)], each(0, 2)).moves == 0
 }
 
 test "two moves in one part come in the order of their pages" {
