@@ -1,4 +1,5 @@
 // A guest who has only the book and a printed card, and obeys the card line by line.
+import ./effort { Effort }
 
 // Pages are kept as the left-hand one of their spread. `first_open` is the earliest spread of this
 // part that the guest hasn't yet read past. `heard` has each part's heading and its pages.
@@ -7,8 +8,8 @@ pub type Guest {
   first_open: Int? = none,
   ribbons: Map<Text, Int> = Map(),
   pub readonly heard: List<Text> = [],
-  pub readonly searches: Int = 0,
-  pub readonly moves: Int = 0,
+  searches: Int = 0,
+  moves: Int = 0,
 }
 
 // Follows a whole card, whose first two lines name the day and the service.
@@ -23,6 +24,8 @@ pub fn attend(card_text: Str) -> Guest {
 
 // The ribbons that the guest has used, in the order that they were laid.
 pub fn Guest.colors(self) -> List<Text> { @ribbons.keys() }
+
+pub fn Guest.effort(self) -> Effort { (@searches, @moves, @ribbons.size) }
 
 fn left_page(page: Str) -> Int {
   number = page.to_int() else panic("{page} isn't a page")

@@ -1,4 +1,5 @@
 // A guest follows the printed words alone, in a book of a few pages.
+import ./effort { least_effort }
 import ./guest { Guest, attend }
 import ./shorthand { Store }
 
@@ -39,9 +40,38 @@ test "a guest who obeys the card is never lost" (parts: List<(SmallPage, Length)
   if not parts.is_empty() { _ = attend_service(parts.map(part => Reading(part)), count) }
 }
 
+type BookPage = Int where 1 <= it <= 23
+type Service = List<(BookPage, Length)?> where 1 <= it.size <= 30
+
+// Each service is tried with more ribbons until a further one would be of no use.
+test "the printed card asks the least of a guest, with any number of ribbons" (service: Service) {
+  parts = service.map(part => Reading(part))
+  said: List<(Int, Int)> =
+    parts.filter_map(part => part.map(((first, length)) => (first, first + length)))
+  for ribbon_count in 0..=12 {
+    least = least_effort(said, ribbon_count)
+    expect attend_service(parts, ribbon_count).effort() == least
+    if least.2 < ribbon_count { break }
+  }
+}
+
+test "each further ribbon saves a search, however many the book has" {
+  // After the first part there are 40 jumps, each to a page that hasn't been open.
+  parts = List<Reading>.filled_by(41, at => (10 * (at + 1), 0))
+  ribbon_count = each(0..=42)
+  used = min(ribbon_count, 40)
+  expect attend_service(parts, ribbon_count).effort() == (40 - used, 0, used)
+}
+
+test "an omitted part leaves the book where it was" {
+  expect attend_service([none, (10, 0), none, (12, 0), none, (50, 0)], 1).effort() == (0, 0, 1)
+}
+
 test "a guest can be sent to the last page that a book can have" {
   last = Int.max_value()
-  expect attend_service([(1, 0), (last, 0), (1, last - 1), (last - 2, 2)], each(0, 2)).moves == 0
+  parts: List<Reading> = [(1, 0), (last, 0), (1, last - 1), (last - 2, 2)]
+  expect attend_service(parts, 0).effort() == (2, 0, 0)
+  expect attend_service(parts, 2).effort() == (0, 0, 2)
 }
 
 test "two moves in one part come in the order of their pages" {
