@@ -1,6 +1,9 @@
 // These tests run the real main, and the real Python, on a simulated machine.
 import server/scenarios { CommandResult, run_command, start_command, write_file }
+import ./effort { least_effort }
 import ./faulty_reader { FaultyReader }
+import ./guest { attend }
+import ./samples { Name, Sample, Service, titled }
 import ./shorthand { Shorthand }
 
 const book = """
@@ -250,5 +253,55 @@ test "with too few ribbons, a card moves one and gives the rest by number" with 
 
   with_lines(lines, () => {
     expect run_command("card ordo feast vigils") == CommandResult { stdout }
+  })
+}
+
+// The rest goes from a drawn file's text to what the command prints, and compares that with the
+// model.
+
+fn capitalized(word: Str) -> Text { word[..1].upper_ascii() + word[1..] }
+
+fn expect_card(sample: Sample, day: Name, service: Service, printed: CommandResult) {
+  lookups = sample.spots(day, service).map(spot => sample.look_up(spot))
+  faults =
+    lookups.filter(lookup => not lookup.is_found).map(lookup => "ribbons: {lookup.fault_text()}\n")
+  if not faults.is_empty() {
+    expect printed == CommandResult { exit_code: 1, stderr: Set.of(faults).keys().join("") }
+    return
+  }
+
+  expect printed.exit_code == 0 and printed.stderr == ""
+  title = if sample.title(day).is_empty() { capitalized(day.name) } else { sample.title(day) }
+  expect printed.stdout.starts_with("{title}\n{capitalized(service.name)}\n\n")
+
+  visitor = attend(printed.stdout)
+  expect visitor.heard == lookups.map(lookup => {
+    "{titled(capitalized(lookup.chain[0].part.name), lookup.passage?.title else "")} {lookup.end}"
+  })
+
+  said = lookups.filter_map(lookup => lookup.passage.map(passage => (passage.first, passage.last)))
+  expect visitor.effort() == least_effort(said, sample.ribbon_count)
+  expect visitor.colors() == sample.colors().first_items(visitor.colors().size)
+}
+
+fn expect_trace(sample: Sample, day: Name, service: Service, printed: CommandResult) {
+  lookups = sample.spots(day, service).map(spot => sample.look_up(spot))
+  expect printed.exit_code == Int(lookups.any(lookup => not lookup.is_found))
+    and printed.stderr == ""
+  expect printed.stdout.lines().map(line => line.words().list().join(" "))
+    == lookups.map(lookup => "{lookup.chain[0].part} {lookup.end} {lookup.chain_text()}")
+}
+
+test "every card and trace of a drawn file is as the model says" (drawn: Sample) with scenarios {
+  scenarios.run(main, autostart: false, () => {
+    for sample in [drawn, drawn.mended()] {
+      write_file("ordo", sample.source())
+      for day in sample.days() {
+        for service in Service.all {
+          expect_card(sample, day, service, run_command("card ordo {day} {service}"))
+          expect_trace(sample, day, service, run_command("trace ordo {day} {service}"))
+        }
+      }
+    }
   })
 }

@@ -9,20 +9,49 @@ pub type Part = antiphon | hymn | collect
 // A service may repeat a part, or not have it at all.
 type Order = List<Part> where 1 <= it.size <= 8
 
-type Note = blank | printed | omitted | same_part(Name) | borrowed(Spot)
+type Length = Int where 0 <= it <= 9
+type RibbonCount = Int where 0 <= it <= 3
+
+type Note =
+  | blank
+  | printed(length: Length, has_title: Bool)
+  | omitted
+  | same_part(Name)
+  | borrowed(Spot)
 
 // `notes` has a row for each service, and in it a note for each part.
-data Draft { is_common: Bool, base: Name?, notes: [[Note; 3]; 2] }
+data Draft { is_common: Bool, has_title: Bool, base: Name?, notes: [[Note; 3]; 2] }
 
-pub data Sample { orders: [Order; 2], drafts: [Draft; 4] }
+pub data Sample { ribbon_count: RibbonCount, orders: [Order; 2], drafts: [Draft; 4] }
 
 // One part of one service in one entry.
 pub data Spot { name: Name, service: Service, part: Part }
 
 pub fn Spot.slot_text(self) -> Text { "{@service}.{@part}" }
 
-// Each text has a page of its own, so a page shows where it came from.
-fn Spot.page(self) -> Int { 1 + 3 * (6 * Int(@name) + 3 * Int(@service) + Int(@part)) }
+// What's said at a part. The title may be empty.
+pub data Passage { first: Int, last: Int, title: Text }
+
+// Each text has a first page and a title of its own, so they show where it came from.
+fn Spot.passage(self, length: Length, has_title: Bool) -> Passage {
+  first = 1 + 3 * (6 * Int(@name) + 3 * Int(@service) + Int(@part))
+  Passage { first, last: first + length, title: if has_title { "Ps. {first}:1-9 < à" } else { "" } }
+}
+
+fn Passage.pages_text(self) -> Text {
+  if @first == @last { "{@first}" } else { "{@first}-{@last}" }
+}
+
+// A heading or a line, and then its title if it has one.
+pub fn titled(text: Str, title: Str) -> Text {
+  if title.is_empty() { text } else { "{text}: {title}" }
+}
+
+pub fn Sample.colors(self) -> List<Text> { List.filled_by(@ribbon_count, at => "color-{at}") }
+
+pub fn Sample.title(self, name: Name) -> Text {
+  if @drafts[Int(name)].has_title { "Feast of St. {name}" } else { "" }
+}
 
 pub fn Sample.names(self) -> List<Name> { Name.all[..@drafts.size] }
 pub fn Sample.days(self) -> List<Name> { @names().filter(name => not @drafts[Int(name)].is_common) }
@@ -51,7 +80,10 @@ fn Sample.note(self, spot: Spot) -> Note {
 fn Sample.line_text(self, spot: Spot) -> Text {
   match @note(spot) {
     :blank => panic("a blank note has no line")
-    :printed => "{spot.page()}"
+    :printed(length, has_title) => {
+      passage = spot.passage(length, has_title)
+      titled(passage.pages_text(), passage.title)
+    }
     :omitted => "omit"
     :same_part(lender) => "< {lender}"
     :borrowed(lent) => "< {lent.name} {lent.slot_text()}"
@@ -59,15 +91,15 @@ fn Sample.line_text(self, spot: Spot) -> Text {
 }
 
 pub fn Sample.source(self) -> Text {
-  var text = "ribbons: red\n"
+  var text = "ribbons: {@colors().join(" ")}\n"
   for service in Service.all {
     text.add("service {service}: {@orders[Int(service)].map(part => part.name).join(" ")}\n")
   }
 
   for name in @names() {
-    text.add(if @days().has(name) { "day {name}" } else { "common {name}" })
-    if @base(name) is some(base) { text.add(" < {base}") }
-    text.add("\n")
+    var heading = if @days().has(name) { "day {name}" } else { "common {name}" }
+    if @base(name) is some(base) { heading.add(" < {base}") }
+    text.add("{titled(heading, @title(name))}\n")
     for spot in @written_spots(name) { text.add("  {spot.slot_text()} {@line_text(spot)}\n") }
   }
 
@@ -75,14 +107,17 @@ pub fn Sample.source(self) -> Text {
 }
 
 // `chain` has each spot that was looked at, and `end` is the pages, "omitted" or what's wrong.
-pub data Lookup { chain: List<Spot>, end: Text, is_found: Bool = false }
+pub data Lookup { chain: List<Spot>, end: Text, is_found: Bool = false, passage: Passage? = none }
 
 pub fn Sample.look_up(self, spot: Spot, earlier: [Spot] = []) -> Lookup {
   chain = earlier + [spot]
   if earlier.has(spot) { return Lookup { chain, end: "circular reference" } }
   if spot.name is :lost { return Lookup { chain, end: "missing entry" } }
   match @note(spot) {
-    :printed => Lookup { chain, end: "{spot.page()}", is_found: true }
+    :printed(length, has_title) => {
+      passage = spot.passage(length, has_title)
+      Lookup { chain, end: passage.pages_text(), is_found: true, passage }
+    }
     :omitted => Lookup { chain, end: "omitted", is_found: true }
     :same_part(lender) => @look_up(Spot { ..spot, name: lender }, chain)
     :borrowed(lent) => @look_up(lent, chain)
@@ -121,7 +156,8 @@ pub fn Sample.mended(self) -> Sample {
       last = lookup.chain.last_where(
         link => link.name is not :lost and @all_spots(link.name).has(link)
       ) else spot
-      sample.drafts[Int(last.name)].notes[Int(last.service)][Int(last.part)] = :printed
+      sample.drafts[Int(last.name)].notes[Int(last.service)][Int(last.part)] =
+        :printed(lookup.chain.size % 10, has_title: spot.part is :hymn)
     }
   }
 
