@@ -1,4 +1,4 @@
-import ./samples { Name, Sample }
+import ./samples { Sample }
 import ./shorthand { Store }
 
 fn faults_in(entries: Str) -> List<Text> {
@@ -33,39 +33,8 @@ test "a bad base is blamed on the entries that have to be mended" {
     == ["b: circular reference: b < c < b", "c: circular reference: c < b < c"]
 }
 
-// A base is at fault if it's missing, or if the bases from there lead back to the entry.
-fn expected_base_fault(sample: Sample, name: Name) -> Text? {
-  var chain: List<Name> = [name]
-  for _ in sample.names() {
-    chain.push(try sample.base(chain[chain.size - 1]))
-    chain_text = chain.map(link => link.name).join(" < ")
-    if chain[1] is :lost { return "{name}: missing entry: {chain_text}" }
-    if chain.last() == name { return "{name}: circular reference: {chain_text}" }
-  }
-
-  none
-}
-
-fn expected_faults(sample: Sample) -> List<Text> {
-  var expected = List<Text>()
-  for name in sample.names() {
-    if expected_base_fault(sample, name) is some(fault) { expected.push(fault) }
-    spots = if sample.days().has(name) {
-      sample.all_spots(name)
-    } else {
-      sample.written_spots(name)
-    }
-
-    for lookup in spots.map(spot => sample.look_up(spot)) {
-      if not lookup.is_found { expected.push(lookup.fault_text()) }
-    }
-  }
-
-  expected
-}
-
 test "the faults are just those of the model, in every entry and service" (drawn: Sample) {
   for sample in [drawn, drawn.mended()] {
-    expect faults(Store.parse(sample.source()).ordo()) == expected_faults(sample)
+    expect faults(Store.parse(sample.source()).ordo()) == sample.faults()
   }
 }

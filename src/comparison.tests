@@ -35,6 +35,18 @@ test "a difference is found in every service of every day" (sample: Sample) {
   }
 }
 
+test "a difference is found however many services and parts come before it" {
+  var source = "ribbons:\n", expected = List<Text>()
+  for size in 1..=30 {
+    source.add("service s{size}: {List.filled_by(size, at => "p{at + 1}").join(" ")}\n")
+    expected.push("a s{size}.p{size}: was 999, is nothing, by a")
+  }
+
+  with Shorthand = FaultyReader {} {
+    expect compare(Store.parse("{source}day a")).differences == expected
+  }
+}
+
 test "each way that the old reader could differ is reported" {
   ordo = Store.parse("""
     ribbons:

@@ -292,10 +292,21 @@ fn expect_trace(sample: Sample, day: Name, service: Service, printed: CommandRes
     == lookups.map(lookup => "{lookup.chain[0].part} {lookup.end} {lookup.chain_text()}")
 }
 
-test "every card and trace of a drawn file is as the model says" (drawn: Sample) with scenarios {
+fn expect_check(sample: Sample, printed: CommandResult) {
+  faults = sample.faults()
+  expect printed
+    == if faults.is_empty() {
+      CommandResult { stdout: "No reference is circular or missing.\n" }
+    } else {
+      CommandResult { exit_code: 1, stdout: "{faults.join("\n")}\n" }
+    }
+}
+
+test "a drawn file's check, cards and traces are as the model says" (drawn: Sample) with scenarios {
   scenarios.run(main, autostart: false, () => {
     for sample in [drawn, drawn.mended()] {
       write_file("ordo", sample.source())
+      expect_check(sample, run_command("check ordo"))
       for day in sample.days() {
         for service in Service.all {
           expect_card(sample, day, service, run_command("card ordo {day} {service}"))

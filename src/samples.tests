@@ -53,9 +53,9 @@ pub fn Sample.title(self, name: Name) -> Text {
   if @drafts[Int(name)].has_title { "Feast of St. {name}" } else { "" }
 }
 
-pub fn Sample.names(self) -> List<Name> { Name.all[..@drafts.size] }
+fn Sample.names(self) -> List<Name> { Name.all[..@drafts.size] }
 pub fn Sample.days(self) -> List<Name> { @names().filter(name => not @drafts[Int(name)].is_common) }
-pub fn Sample.base(self, name: Name) -> Name? { try @drafts.get(Int(name))?.base }
+fn Sample.base(self, name: Name) -> Name? { try @drafts.get(Int(name))?.base }
 
 // A service's parts in the abbey's order.
 pub fn Sample.spots(self, name: Name, service: Service) -> List<Spot> {
@@ -68,7 +68,7 @@ pub fn Sample.all_spots(self, name: Name) -> List<Spot> {
 }
 
 // The parts that an entry has a line for. The file has them in the opposite order to the abbey's.
-pub fn Sample.written_spots(self, name: Name) -> List<Spot> {
+fn Sample.written_spots(self, name: Name) -> List<Spot> {
   @all_spots(name).filter(spot => @note(spot) is not :blank).reversed()
 }
 
@@ -143,6 +143,34 @@ pub fn Lookup.chain_text(self) -> Text {
 
 pub fn Lookup.fault_text(self) -> Text {
   "{@chain[0].name} {@chain[0].slot_text()}: {@end}: {@chain_text()}"
+}
+
+// A base is at fault if it's missing, or if the bases from there lead back to the entry.
+fn Sample.base_fault(self, name: Name) -> Text? {
+  var chain: List<Name> = [name]
+  for _ in @names() {
+    chain.push(try @base(chain[chain.size - 1]))
+    chain_text = chain.map(link => link.name).join(" < ")
+    if chain[1] is :lost { return "{name}: missing entry: {chain_text}" }
+    if chain.last() == name { return "{name}: circular reference: {chain_text}" }
+  }
+
+  none
+}
+
+// All that `check` should report.
+pub fn Sample.faults(self) -> List<Text> {
+  var expected = List<Text>()
+  for name in @names() {
+    if @base_fault(name) is some(fault) { expected.push(fault) }
+    spots = if @days().has(name) { @all_spots(name) } else { @written_spots(name) }
+
+    for lookup in spots.map(spot => @look_up(spot)) {
+      if not lookup.is_found { expected.push(lookup.fault_text()) }
+    }
+  }
+
+  expected
 }
 
 // Most drawn days have a bad reference somewhere. This gives a text to the last spot that could
