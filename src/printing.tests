@@ -91,3 +91,29 @@ test "two moves in one part come in the order of their pages" {
   moves = text.lines().filter(line => line.contains("move")).map(line => line.cut(',').0.trim())
   expect moves.join(". ") == "While page 205 is open. While page 215 is open"
 }
+
+test "a long card lines up its steps, and only a ribbon's name keeps its hyphen" {
+  source = """
+    ribbons: sky-blue
+    service first-vespers: {"psalm ".repeat(9)}our-father
+    day all-saints
+      first-vespers.psalm 7
+      first-vespers.our-father 20
+    """
+
+  made = card.make(Store.parse(source).ordo(), "all-saints", "first-vespers")
+  text = card_text("all-saints", "", "first-vespers", made)
+  beginning = """
+    All saints
+    First vespers
+
+    Before the service
+      Put the sky-blue ribbon at page 20.
+
+     1. Psalm
+        Begin on page 7.
+    """
+
+  expect text.starts_with(beginning)
+  expect text.ends_with("\n10. Our father\n    Go to the sky-blue ribbon, at page 20.\n")
+}
