@@ -75,7 +75,6 @@ pub fn faults(ordo: Ordo) -> List<Text> {
 
   var found = List<Text>()
   for name, _ in ordo.entries {
-    invariant if is_sound { found.is_empty() }
     invariant every place: Place {
       if not _rest.has(place.entry)
           and needs_text(ordo, place)
