@@ -7,6 +7,8 @@
   would be lost at the gap.
 - **May a guest be asked to move a ribbon during a service?** For now yes, but only when that saves
   hunting for a page.
+- **Will a guest read a whole step before they start on it?** For now the card assumes so. "While
+  page 205 is open, move…" is printed after "Read on to page 209."
 
 ## Rules that must always hold
 1. My card lists every part of the service, exactly in the abbey's order.
@@ -20,6 +22,7 @@
 - Even pages are on the left, and two facing pages share a ribbon.
 - No ribbon is spent on the first part, or on a page that's one leaf forward or back. A ribbon only
   serves the two pages where it lies.
+- A part's ribbon moves are listed in the order that its pages are read.
 - Ribbons are handed out in the order that the file lists them. `ribbons:` alone means none.
 - A line that borrows overrides the day's base, as its own text would. If its reference is bad,
   that's reported, and the base isn't used in its place.
@@ -29,9 +32,10 @@
 - A bad reference stops only the cards that depend on it. `check` also reports those that no card
   depends on.
 - Every day has every service. A part that's left out is still on the card, as "Not said today."
-- A line that can't be read, a part that its service doesn't list, or anything defined twice makes
-  the whole file unusable. The first such line is reported.
-- A service has to be listed before its parts are used. Entries may come in any order.
+- A line that can't be read, a line for a part that its service doesn't list, or anything defined
+  twice makes the whole file unusable. The first such line is reported.
+- A reference to a part or a service that's never listed is a missing reference.
+- A service has to be listed above any line for one of its parts. Entries may come in any order.
 - Names are letters, digits, hyphens and underscores, and case matters. On a card, a hyphen in a
   name becomes a space, except in a ribbon's. A comment takes a whole line.
 - A day is simple if each of its texts is at most one reference away. `compare` expects the old

@@ -54,19 +54,33 @@ file that can't be used, and 3 if output was lost.
       vespers.antiphon  omit
 
 ## What's proved
-These hold for any entries that Python hands over, and for the card before it's put into words.
+These hold for any entries that Python hands over, and for a card or a report before it's printed.
 - A card lists every part of the service, exactly in the abbey's order.
 - A day's own text always overrides a borrowed one. Any other part gets the first text along the
   chain of references that the monks wrote.
 - Following a chain always ends, and a reference that it calls circular or missing really is. A
-  service is refused a card exactly when one of its parts has such a reference.
+  service is refused a card exactly when one of its parts has such a reference, and the refusal has
+  the chain of each such part, and no other.
 - A card never uses more ribbons than the book has.
-- Each page turn and each ribbon brings the guest to the right page, and a ribbon is only moved to
-  a page that they have open.
+- Each page turn and each ribbon brings the guest to the right page. A ribbon is only moved to a
+  page that they have open, and a part's moves come in the order that its pages are read.
+- A guest is only sent to a ribbon for a page that's more than one leaf away, and only has to find
+  such a page by number if no ribbon lies there. That the ribbons were well placed is only tested.
+- `check` finds every broken chain, for each part of each day's services and each line of a common.
+  It finds nothing in a file that has no broken chain and no bad base. Telling whether a base is
+  bad is only tested.
+
+The proofs don't rule out a crash. Arithmetic and indexes are checked at run time, and so are the
+page ranges that Python hands over.
 
 ## What's only tested
-- All of the Python, including reading the shorthand. Its page ranges are also checked at run time.
-- The printed words, by a simulated guest who obeys them, and the messages about bad references.
-- That the plan leaves the fewest pages to find by number, then has the fewest moves, then uses the
-  fewest ribbons. It's compared with every possible plan in a small book.
-- That simple days read as they did with the old reader, and that `check` misses nothing.
+- All of the Python, including reading the shorthand, and the command around the proved parts. Drawn
+  files go from their text to what `card`, `trace` and `check` print, which is compared with a
+  model. They have two services, commons, titles, repeated parts and borrowing across services.
+- The printed words, by a simulated guest who reads each step through and then obeys it, and the
+  messages about bad references.
+- That the printed card leaves the fewest pages to find by number, then has the fewest moves, then
+  uses the fewest ribbons. It's compared with a search of all the plans in a book of 28 pages, with
+  omitted parts and as many ribbons as are of use. One service is tried with up to 42 ribbons.
+- That simple days read as they did with the old reader, and that `compare` would report a
+  difference in any service of any day, which is tried with an old reader that's made to be wrong.
