@@ -92,6 +92,29 @@ test "two moves in one part come in the order of their pages" {
   expect moves.join(". ") == "While page 205 is open. While page 215 is open"
 }
 
+test "a ribbon is moved before the guest reads past its page" {
+  source = """
+    ribbons: red
+    service lauds: opening psalms hymn collect
+    day feast
+      lauds.opening 1
+      lauds.psalms 200-209
+      lauds.hymn 210
+      lauds.collect 203
+    """
+
+  text = card_text("feast", "", "lauds", card.make(Store.parse(source).ordo(), "feast", "lauds"))
+  steps = """
+    2. Psalms
+       Go to the red ribbon, at page 200. Read on to page 203.
+       While page 203 is open, move the red ribbon there. Read on to page 209.
+    3. Hymn
+       Turn the page, to 210.
+    """
+
+  expect text.contains(steps)
+}
+
 test "a long card lines up its steps, and only a ribbon's name keeps its hyphen" {
   source = """
     ribbons: sky-blue
