@@ -1,16 +1,20 @@
 // A guest who has only the book and a printed card, and obeys the card line by line.
 import ./effort { Effort }
 
-// Pages are kept as the left-hand one of their spread. `first_open` is the earliest spread of this
-// part that the guest hasn't yet read past. `heard` has each part's heading and its pages.
+// The guest never looks ahead on the card, and never turns a page unless they're told to.
+//
+// `open` and `ribbons` keep a page as the left-hand one of its spread. `heard` has each part's
+// heading and its pages. `reading` is none until the guest has found the latest part.
 pub type Guest {
   open: Int? = none,
-  first_open: Int? = none,
+  reading: Reading? = none,
   ribbons: Map<Text, Int> = Map(),
   pub readonly heard: List<Text> = [],
   searches: Int = 0,
   moves: Int = 0,
 }
+
+data Reading { heading: Text, first: Int, reached: Int }
 
 // Follows a whole card, whose first two lines name the day and the service.
 pub fn attend(card_text: Str) -> Guest {
@@ -27,20 +31,19 @@ pub fn Guest.colors(self) -> List<Text> { @ribbons.keys() }
 
 pub fn Guest.effort(self) -> Effort { (@searches, @moves, @ribbons.size) }
 
-fn left_page(page: Str) -> Int {
-  number = page.to_int() else panic("{page} isn't a page")
-  number - number % 2
-}
+fn page_number(page: Str) -> Int { page.to_int() else panic("{page} isn't a page") }
+
+fn left_page(page: Str) -> Int { page_number(page) - page_number(page) % 2 }
 
 fn Guest.obey(edit self, line: Str) {
   if line.cut_text(". ") is (number, some(heading)) and number.to_int() is some(position) {
     expect position == @heard.size + 1
     @heard.push(heading)
-    @first_open = none
+    @reading = none
     return
   }
 
-  (action, reading) = line.cut_text(" Read on to page ")
+  (action, read_to) = line.cut_text(" Read on to page ")
   words = action.words().map(word => word.trim_chars(ascii_set(".,")))
   match words[..] {
     ["Put", "the", color, "ribbon", "at", "page", page] => {
@@ -48,22 +51,30 @@ fn Guest.obey(edit self, line: Str) {
       @ribbons[color] = left_page(page)
     }
     ["While", "page", page, "is", "open", "move", "the", color, "ribbon", "there"] => {
-      expect @ribbons.has(color)
-      expect @first_open is some(first) and @open is some(last) and first <= left_page(page) <= last
+      expect @ribbons.has(color) and @reading is not none
+      expect @open == left_page(page)
       @ribbons[color] = left_page(page)
-      @first_open = left_page(page)
       @moves += 1
     }
     ["Not", "said", "today"] => @heard[@heard.size - 1].add(" omitted")
     else => {
       first = @turn(words)
       expect @open == left_page(first)
-      last = reading?.trim_suffix(".")
-      @heard[@heard.size - 1].add(if last is some(page) { " {first}-{page}" } else { " {first}" })
-      @first_open = @open
-      @open = left_page(last else first)
+      edit heading = @heard[@heard.size - 1]
+      @reading = Reading { heading, first: page_number(first), reached: page_number(first) }
+      heading.add(" {first}")
     }
   }
+
+  if read_to is some(page) { @read_on(page.trim_suffix(".")) }
+}
+
+fn Guest.read_on(edit self, page: Str) {
+  edit reading = @reading else panic("the guest hasn't been told where to begin")
+  expect page_number(page) > reading.reached
+  reading.reached = page_number(page)
+  @heard[@heard.size - 1] = "{reading.heading} {reading.first}-{page}"
+  @open = left_page(page)
 }
 
 // Turns the book as the words say, and returns the page that they promise will be showing.
