@@ -7,8 +7,6 @@
   would be lost at the gap.
 - **May a guest be asked to move a ribbon during a service?** For now yes, but only when that saves
   hunting for a page.
-- **Will a guest read a whole step before they start on it?** For now the card assumes so. "While
-  page 205 is open, move…" is printed after "Read on to page 209."
 
 ## Rules that must always hold
 1. My card lists every part of the service, exactly in the abbey's order.
@@ -22,7 +20,8 @@
 - Even pages are on the left, and two facing pages share a ribbon.
 - No ribbon is spent on the first part, or on a page that's one leaf forward or back. A ribbon only
   serves the two pages where it lies.
-- A part's ribbon moves are listed in the order that its pages are read.
+- A card is obeyed one sentence at a time. The guest reads on to the page of each ribbon move, makes
+  it, and reads on again. A move to the spread where the part ends comes after all its reading.
 - Ribbons are handed out in the order that the file lists them. `ribbons:` alone means none.
 - A line that borrows overrides the day's base, as its own text would. If its reference is bad,
   that's reported, and the base isn't used in its place.

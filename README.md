@@ -63,7 +63,8 @@ These hold for any entries that Python hands over, and for a card or a report be
   the chain of each such part, and no other.
 - A card never uses more ribbons than the book has.
 - Each page turn and each ribbon brings the guest to the right page. A ribbon is only moved to a
-  page that they have open, and a part's moves come in the order that its pages are read.
+  page that's open at some time during the part, and a part's moves come in the order that its pages
+  are read. That the card asks for each move just when its page is open is only tested.
 - A guest is only sent to a ribbon for a page that's more than one leaf away, and only has to find
   such a page by number if no ribbon lies there. That the ribbons were well placed is only tested.
 - `check` finds every broken chain, for each part of each day's services and each line of a common.
@@ -77,7 +78,7 @@ page ranges that Python hands over.
 - All of the Python, including reading the shorthand, and the command around the proved parts. Drawn
   files go from their text to what `card`, `trace` and `check` print, which is compared with a
   model. They have two services, commons, titles, repeated parts and borrowing across services.
-- The printed words, by a simulated guest who reads each step through and then obeys it, and the
+- The printed words, by a simulated guest who obeys each sentence as they come to it, and the
   messages about bad references.
 - That the printed card leaves the fewest pages to find by number, then has the fewest moves, then
   uses the fewest ribbons. It's compared with a search of all the plans in a book of 28 pages, with

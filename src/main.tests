@@ -240,8 +240,8 @@ test "with too few ribbons, a card moves one and gives the rest by number" with 
     2. Antiphon
        Go to the red ribbon, at page 700.
     3. Psalms
-       Go to the green ribbon, at page 200. Read on to page 209.
-       While page 205 is open, move the green ribbon there.
+       Go to the green ribbon, at page 200. Read on to page 205.
+       While page 205 is open, move the green ribbon there. Read on to page 209.
     4. Antiphon
        Go to the red ribbon, at page 700.
     5. Reading

@@ -2,7 +2,7 @@
 import unicode
 import ./card { Card, Step }
 import ./shorthand { Page }
-import ./turns { Turn }
+import ./turns { Turn, spread }
 
 // Turns a name from the shorthand, such as "our-father", into "Our father".
 fn label(name: Str) -> Text {
@@ -27,19 +27,26 @@ fn turn_text(turn: Turn, page: Page, colors: [Text]) -> Text {
   }
 }
 
-// The step's heading, and then what to do.
+fn read_on_text(from: Page, to: Page) -> Text {
+  if to > from { " Read on to page {to}." } else { "" }
+}
+
+// The step's heading, and then what to do, in the order that it has to be done.
 fn step_lines(step: Step, colors: [Text]) -> List<Text> {
   :printed(pages, title) = step.wording else return [label(step.part), "Not said today."]
 
   heading = if title.is_empty() { label(step.part) } else { "{label(step.part)}: {title}" }
-  var action = turn_text(step.turn, pages.first, colors)
-  if pages.last > pages.first { action.add(" Read on to page {pages.last}.") }
-
-  var lines: List<Text> = [heading, action]
+  var lines: List<Text> = [heading]
+  var action = turn_text(step.turn, pages.first, colors), reached = pages.first
   for move in step.moves {
-    lines.push("While page {move.page} is open, move the {colors[move.ribbon]} ribbon there.")
+    // A move to the spread where the part ends can wait until it has all been read.
+    pause = if spread(move.page) == spread(pages.last) { pages.last } else { move.page }
+    lines.push(action + read_on_text(reached, pause))
+    reached = max(reached, pause)
+    action = "While page {move.page} is open, move the {colors[move.ribbon]} ribbon there."
   }
 
+  lines.push(action + read_on_text(reached, pages.last))
   lines
 }
 

@@ -115,6 +115,29 @@ test "a ribbon is moved before the guest reads past its page" {
   expect text.contains(steps)
 }
 
+test "a part is read to its end before a move to the spread where it ends" {
+  (last, collect) = each((209, 208), (208, 209))
+  source = """
+    ribbons: red
+    service lauds: opening psalms hymn collect
+    day feast
+      lauds.opening 1
+      lauds.psalms 200-{last}
+      lauds.hymn 210-213
+      lauds.collect {collect}
+    """
+
+  text = card_text("feast", "", "lauds", card.make(Store.parse(source).ordo(), "feast", "lauds"))
+  steps = """
+    2. Psalms
+       Go to the red ribbon, at page 200. Read on to page {last}.
+       While page {collect} is open, move the red ribbon there.
+    3. Hymn
+    """
+
+  expect text.contains(steps)
+}
+
 test "a long card lines up its steps, and only a ribbon's name keeps its hyphen" {
   source = """
     ribbons: sky-blue
