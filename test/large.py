@@ -7,13 +7,17 @@ import time
 
 random.seed(1)
 
+# No run takes over a few seconds. One whose time grew with the square of its file would take minutes.
+TIME_LIMIT = 60
+
 
 def run(lines, command, *operands, exit_code=0):
     with open("ordo", "w") as file:
         file.write("\n".join(["ribbons: red green gold blue white", *lines]))
 
     start = time.monotonic()
-    done = subprocess.run([os.environ["PROGRAM"], command, "ordo", *operands], capture_output=True, text=True)
+    arguments = [os.environ["PROGRAM"], command, "ordo", *operands]
+    done = subprocess.run(arguments, capture_output=True, text=True, timeout=TIME_LIMIT)
     print(f"{command}, {len(lines)} lines: {time.monotonic() - start:.1f} s")
     assert done.returncode == exit_code, done.stderr[:1000]
     return done.stdout + done.stderr
@@ -36,6 +40,11 @@ assert "20. Part19" in run(years, "card", "day1100", "service7")
 chain = ["service lauds: hymn", "day 0 < 1", *(f"common {n} < {n + 1}" for n in range(1, 100_000))]
 assert "Begin on page 7." in run([*chain, "common 100000", "lauds.hymn 7"], "card", "0", "lauds")
 assert "circular reference" in run([*chain, "common 100000 < 0"], "trace", "0", "lauds", exit_code=1)
+
+# 100,000 days, each of which borrows from the day before.
+daily = ["service lauds: hymn", "day 0", "lauds.hymn 7", *(f"day {n + 1} < {n}" for n in range(99_999))]
+assert run(daily, "check") == "No reference is circular or missing.\n"
+assert "2 simple, 99998 with longer chains, 0 with bad references.\nFound 0 " in run(daily, "compare")
 
 # A service of 500 parts, which keeps coming back to the same forty spreads.
 service = [f"service vigils: {' '.join(f'part{n}' for n in range(500))}", "day easter"]
