@@ -70,6 +70,8 @@ These hold for any entries that Python hands over, and for a card or a report be
 - `check` finds every broken chain, for each part of each day's services and each line of a common.
   It finds nothing in a file that has no broken chain and no bad base. Telling whether a base is
   bad is only tested.
+- `check` and `compare` remember where each chain led, so as not to follow it again. What they
+  remember is always what a card would get.
 
 The proofs don't rule out a crash. Arithmetic and indexes are checked at run time, and so are the
 page ranges that Python hands over.
@@ -85,3 +87,4 @@ page ranges that Python hands over.
   omitted parts and as many ribbons as are of use. One service is tried with up to 42 ribbons.
 - That simple days read as they did with the old reader, and that `compare` would report a
   difference in any service of any day, which is tried with an old reader that's made to be wrong.
+- That long chains are quick. Each command is timed on 50,000 days that borrow from the day before.

@@ -1,23 +1,31 @@
 // Finds every bad reference in a file, even one that no day's card depends on yet.
+import ./finder { Finder }
 import ./references { End, follow }
 import ./shorthand { Ordo, Place }
 
-// Reports an entry whose base doesn't exist, or leads back to the entry.
-fn base_fault(ordo: Ordo, name: Str) -> Text? {
-  var base = try ordo.entries[name].base
-  if not ordo.entries.has(base) { return "{name}: {End.no_entry}: {name} < {base}" }
-
-  var chain = Set<Text>()
-  while not chain.has(base) {
-    chain.add(base)
-    if base == name {
-      return "{name}: {End.circular}: {name} < {chain.keys().join(" < ")}"
+// The report for each entry whose base doesn't exist, or leads back to the entry.
+fn base_faults(ordo: Ordo) -> Map<Text, Text> {
+  var found = Map<Text, Text>(), seen = Set<Text>()
+  for name, entry in ordo.entries {
+    if entry.base is some(base) and not ordo.entries.has(base) {
+      found[name] = "{name}: {End.no_entry}: {name} < {base}"
     }
 
-    base = try ordo.entries.get(base)?.base
+    // If the bases reach an earlier chain, any circle ahead has already been reported.
+    var chain = List<Text>(), next: Text? = name
+    while next is some(at) and not seen.has(at) {
+      seen.add(at)
+      chain.push(at)
+      next = ordo.entries.get(at)?.base
+    }
+
+    circle = chain[(chain.find_where(link => link == next) else chain.size)..]
+    for at, member in circle {
+      found[member] = "{member}: {End.circular}: {(circle[at..] + circle[..at + 1]).join(" < ")}"
+    }
   }
 
-  none
+  found
 }
 
 // A day needs a text for every part. A common needs only those that it has a line for.
@@ -41,17 +49,23 @@ fn places_to_check(ordo: Ordo, name: Str) -> List<Place> {
   Set.of(ordo.services.keys().flat_map(service => ordo.places(name, service))).keys()
 }
 
-fn chain_faults(ordo: Ordo, places: [Place]) -> List<Text> {
-  claim every place in places {
-    if follow(ordo, place).end is not :found(_) { result.has(follow(ordo, place).fault_text()) }
-  }
+// Whether the place's chain is in the report, if it's broken.
+spec fn is_covered(ordo: Ordo, place: Place, report: [Text]) -> Bool {
+  if follow(ordo, place) returns trail { trail.end is :found(_) or report.has(trail.fault_text()) }
+}
 
-  claim result.is_empty() == every place in places { follow(ordo, place).end is :found(_) }
+fn chain_faults(edit texts: Finder, places: [Place]) -> List<Text> {
+  spec ordo = (old texts).ordo
+  claim identical(texts.ordo, ordo)
+  claim every place in places { is_covered(ordo, place, result) }
+  claim if every place in places { follow(ordo, place).end is :found(_) } { result.is_empty() }
 
   var found = List<Text>()
-  for place in places {
-    trail = follow(ordo, place)
-    if trail.wording() is none { found.push(trail.fault_text()) }
+  for at, place in places {
+    invariant identical(texts.ordo, ordo)
+    invariant every done in places[..at] { is_covered(ordo, done, found) }
+
+    if texts.find(place) is none { found.push(follow(texts.ordo, place).fault_text()) }
   }
 
   found
@@ -60,31 +74,25 @@ fn chain_faults(ordo: Ordo, places: [Place]) -> List<Text> {
 pub fn faults(ordo: Ordo) -> List<Text> {
   // No broken chain is missed, in any service of any entry.
   claim every place: Place {
-    if needs_text(ordo, place) and follow(ordo, place).end is not :found(_) {
-      result.has(follow(ordo, place).fault_text())
-    }
+    if needs_text(ordo, place) { is_covered(ordo, place, result) }
   }
 
   // There are no false alarms: a file passes unless a base or a chain is bad.
-  spec is_sound = (every name, _ in ordo.entries { base_fault(ordo, name) is none })
-    and every place: Place {
-      if needs_text(ordo, place) { follow(ordo, place).end is :found(_) }
-    }
+  spec is_sound = base_faults(ordo).is_empty() and every place: Place {
+    if needs_text(ordo, place) { follow(ordo, place).end is :found(_) }
+  }
 
   claim if is_sound { result.is_empty() }
 
-  var found = List<Text>()
+  bad_bases = base_faults(ordo)
+  var found = List<Text>(), texts = Finder(ordo)
   for name, _ in ordo.entries {
     invariant every place: Place {
-      if not _rest.has(place.entry)
-          and needs_text(ordo, place)
-          and follow(ordo, place).end is not :found(_) {
-        found.has(follow(ordo, place).fault_text())
-      }
+      if not _rest.has(place.entry) and needs_text(ordo, place) { is_covered(ordo, place, found) }
     }
 
-    if base_fault(ordo, name) is some(fault) { found.push(fault) }
-    found.append(chain_faults(ordo, places_to_check(ordo, name)))
+    if bad_bases.get(name) is some(fault) { found.push(fault) }
+    found.append(chain_faults(edit texts, places_to_check(ordo, name)))
   }
 
   found

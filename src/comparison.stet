@@ -1,6 +1,7 @@
 // Compares the new reader with the old Python one, which follows only one reference.
-import ./references { Trail }
-import ./shorthand { OldAnswer, Ordo, Store, Wording }
+import ./finder { Finder }
+import ./references { follow }
+import ./shorthand { OldAnswer, Ordo, Place, Store, Wording }
 
 // How far a part's text is. A day is as hard as its hardest part, and the hardest comes last.
 table Reach | label: Str {
@@ -11,13 +12,21 @@ table Reach | label: Str {
 
 pub type Comparison { days: List<Reach> = [], pub readonly differences: List<Text> = [] }
 
-fn reach(trail: Trail) -> Reach {
-  if trail.wording() is none { :broken } else if trail.places.size <= 2 { :simple } else { :longer }
+// What the new reader makes of one part.
+data NewAnswer { place: Place, wording: Wording?, reach: Reach }
+
+fn read_part(edit texts: Finder, place: Place) -> NewAnswer {
+  found = texts.find(place) else return NewAnswer { place, wording: none, reach: :broken }
+  NewAnswer {
+    place,
+    wording: found.wording,
+    reach: if found.links <= 1 { :simple } else { :longer },
+  }
 }
 
 // The old reader should match on a simple part, and have no answer for any other.
-fn agrees(trail: Trail, answer: Wording?) -> Bool {
-  if reach(trail) is :simple { answer == trail.wording() } else { answer is none }
+fn agrees(part: NewAnswer, answer: Wording?) -> Bool {
+  if part.reach is :simple { answer == part.wording } else { answer is none }
 }
 
 fn describe(wording: Wording?) -> Text {
@@ -29,29 +38,37 @@ fn describe(wording: Wording?) -> Text {
   }
 }
 
-fn differences(day: Str, service: Str, trails: [Trail], answers: [OldAnswer]) -> List<Text> {
-  if answers.map(answer => answer.part) != trails.map(trail => trail.places[0].slot.part) {
+fn differences(
+  ordo: Ordo,
+  day: Str,
+  service: Str,
+  parts: [NewAnswer],
+  answers: [OldAnswer],
+) -> List<Text> {
+  if answers.map(answer => answer.part) != parts.map(part => part.place.slot.part) {
     return ["{day} {service}: the readers list different parts"]
   }
 
   var found = List<Text>()
-  for i, trail in trails {
-    if agrees(trail, answers[i].wording) { continue }
+  for i, part in parts {
+    if agrees(part, answers[i].wording) { continue }
     before = describe(answers[i].wording)
-    after = describe(trail.wording())
-    found.push("{day} {trail.places[0].slot}: was {before}, is {after}, by {trail.chain_text()}")
+    after = describe(part.wording)
+    chain = follow(ordo, part.place).chain_text()
+    found.push("{day} {part.place.slot}: was {before}, is {after}, by {chain}")
   }
 
   found
 }
 
-fn Comparison.add_day(edit self, store: Store, ordo: Ordo, day: Str) {
+fn Comparison.add_day(edit self, store: Store, edit texts: Finder, day: Str) {
+  ordo = texts.ordo
   var hardest = Reach.simple
   for service, _ in ordo.services {
-    trails = ordo.places(day, service).map(place => references.follow(ordo, place))
-    @differences.append(differences(day, service, trails, store.old_read(day, service)))
-    for trail in trails {
-      if Int(reach(trail)) > Int(hardest) { hardest = reach(trail) }
+    parts = ordo.places(day, service).map(place => read_part(edit texts, place))
+    @differences.append(differences(ordo, day, service, parts, store.old_read(day, service)))
+    for part in parts {
+      if Int(part.reach) > Int(hardest) { hardest = part.reach }
     }
   }
 
@@ -61,8 +78,8 @@ fn Comparison.add_day(edit self, store: Store, ordo: Ordo, day: Str) {
 // Reads every service of every day with both readers.
 pub fn compare(store: Store) -> Comparison {
   ordo = store.ordo()
-  var comparison = Comparison {}
-  for day in ordo.days() { comparison.add_day(store, ordo, day) }
+  var comparison = Comparison {}, texts = Finder(ordo)
+  for day in ordo.days() { comparison.add_day(store, edit texts, day) }
   comparison
 }
 

@@ -68,8 +68,9 @@ test "each way that the old reader could differ is reported" {
     ("a", "psalms", page(7), "a lauds: the readers list different parts"),
   ]
 
+  var texts = Finder(ordo)
   for (day, part, wording, message) in cases {
-    trails = ordo.places(day, "lauds").map(place => references.follow(ordo, place))
-    expect differences(day, "lauds", trails, [OldAnswer { part, wording }]) == [message]
+    parts = ordo.places(day, "lauds").map(place => read_part(edit texts, place))
+    expect differences(ordo, day, "lauds", parts, [OldAnswer { part, wording }]) == [message]
   }
 }

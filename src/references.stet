@@ -50,12 +50,28 @@ spec fn borrowed_slots(entry: Entry) -> [Slot] {
   entry.lines.values().filter_map(line => if line is :borrowed(place) { place.slot } else { none })
 }
 
-spec fn all_places(names: [Text], slots: [Slot]) -> [Place] {
+pub spec fn reachable_slots(ordo: Ordo, start: Place) -> [Slot] {
+  [start.slot] + ordo.entries.values().flat_map(entry => borrowed_slots(entry))
+}
+
+pub spec fn all_places(names: [Text], slots: [Slot]) -> [Place] {
   claim every place: Place {
     if names.has(place.entry) and slots.has(place.slot) { result.has(place) }
   }
 
   names.flat_map(name => slots.map(slot => Place { entry: name, slot }))
+}
+
+// What one place says: where to look next, or how a chain ends there.
+pub type Link = refers(Place) | ends(End)
+
+pub fn link_at(ordo: Ordo, place: Place) -> Link {
+  entry = ordo.entries.get(place.entry) else return :ends(:no_entry)
+  match entry.lines.get(place.slot) {
+    some(:own(wording)) => :ends(:found(wording))
+    some(:borrowed(lender)) => :refers(lender)
+    none => :refers(Place { entry: entry.base else return :ends(:no_text), slot: place.slot })
+  }
 }
 
 pub fn follow(ordo: Ordo, start: Place) -> Trail {
@@ -73,7 +89,7 @@ pub fn follow(ordo: Ordo, start: Place) -> Trail {
   claim terminates
 
   var places = List<Place>(), seen = Set<Place>(), place = start
-  spec slots = [start.slot] + ordo.entries.values().flat_map(entry => borrowed_slots(entry))
+  spec slots = reachable_slots(ordo, start)
   spec reachable = all_places(ordo.entries.keys(), slots)
   loop {
     invariant slots.has(place.slot)
@@ -83,11 +99,9 @@ pub fn follow(ordo: Ordo, start: Place) -> Trail {
     if seen.has(place) { return Trail { places, end: :circular } }
     seen.add(place)
 
-    entry = ordo.entries.get(place.entry) else return Trail { places, end: :no_entry }
-    match entry.lines.get(place.slot) {
-      some(:own(wording)) => return Trail { places, end: :found(wording) }
-      some(:borrowed(lender)) => place = lender
-      none => place.entry = entry.base else return Trail { places, end: :no_text }
+    match link_at(ordo, place) {
+      :refers(lender) => place = lender
+      :ends(end) => return Trail { places, end }
     }
   }
 }
