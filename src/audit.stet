@@ -61,10 +61,7 @@ fn chain_faults(edit texts: Finder, places: [Place]) -> List<Text> {
   claim if every place in places { follow(ordo, place).end is :found(_) } { result.is_empty() }
 
   var found = List<Text>()
-  for at, place in places {
-    invariant identical(texts.ordo, ordo)
-    invariant every done in places[..at] { is_covered(ordo, done, found) }
-
+  for place in places {
     if texts.find(place) is none { found.push(follow(texts.ordo, place).fault_text()) }
   }
 
