@@ -54,7 +54,7 @@ test "a file that can't be used is refused" with scenarios {
 
 test "lost output is reported" with scenarios {
   with_lines("", () => {
-    process = start_command("days ordo")
+    process = start_command(each("days ordo", "--help", "card --help"))
     process.close_output()
     expect process.wait_for_exit(1m) == 3
   })
