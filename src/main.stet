@@ -98,8 +98,18 @@ fn report_error(exit_code: u8, message: Str) -> u8 {
   io.report(exit_code, "ribbons: {system.unquoted_line(message)}")
 }
 
+// Returns the exit code.
+fn print_report(report: Report) -> u8 {
+  io.write_stdout(report.text) catch e { return report_error(3, "the output is incomplete: {e}") }
+  if report.has_faults { 1 } else { 0 }
+}
+
 fn main() -> u8 {
-  command = cli.read<Command>("ribbons") catch e { return cli.report(e) }
+  command = cli.read<Command>("ribbons", prints_help: false) catch e {
+    if e.reason is not :help { return cli.report(e) }
+    return print_report(Report { text: e.help.map(line => "{line}\n").join("") })
+  }
+
   report = run(command) catch e {
     return match e {
       BadInput(input) => report_error(2, input.message)
@@ -110,6 +120,5 @@ fn main() -> u8 {
     }
   }
 
-  io.write_stdout(report.text) catch e { return report_error(3, "the output is incomplete: {e}") }
-  if report.has_faults { 1 } else { 0 }
+  print_report(report)
 }
