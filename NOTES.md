@@ -7,6 +7,17 @@
   would be lost at the gap.
 - **May a guest be asked to move a ribbon during a service?** For now yes, but only when that saves
   hunting for a page.
+- **Should a feast's own collect at Lauds replace the one that Vespers borrows?** Say Sunday has
+  `vespers.collect < sunday lauds.collect`, and a feast borrows from Sunday and has its own
+  `lauds.collect`. For now the feast's Vespers gets Sunday's collect, since the reference names Sunday.
+- **May a card say "go to the ribbon, then turn one page"?** For now it doesn't. St Benedict's Vespers
+  in the example says "Find page 713" while a ribbon lies at 714.
+- **Should `compare` fail on a bad reference?** For now it counts the days that have one, and only a
+  difference between the readers makes it exit with 1.
+- **Should `check` report a broken link once?** For now it prints the whole chain of every part that
+  the link breaks. One bad base under a year of days that each borrow from the last prints 93 MB.
+- **May a name have a combining mark?** For now it's refused. That rules out "benoît" when its accent
+  is stored as a separate character, and most words in Indian scripts. A title may have any.
 
 ## Rules that must always hold
 1. My card lists every part of the service, exactly in the abbey's order.

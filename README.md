@@ -27,8 +27,8 @@ Part of that card:
      8. Antiphon
         Go to the red ribbon, at page 128.
 
-The exit code is 1 for a bad reference (or from `compare`, a difference), 2 for a command line or a
-file that can't be used, and 3 if output was lost.
+The exit code is 1 if `card`, `trace` or `check` finds a bad reference, or if `compare` finds a
+difference. It's 2 for a command line or a file that can't be used, and 3 if output was lost.
 
 ## The shorthand
     # The book's ribbons, and the parts of each service in order. A part may come twice.
@@ -61,7 +61,7 @@ These hold for any entries that Python hands over, and for a card or a report be
 - Following a chain always ends, and a reference that it calls circular or missing really is. A
   service is refused a card exactly when one of its parts has such a reference, and the refusal has
   the chain of each such part, and no other.
-- A card never uses more ribbons than the book has.
+- A card never uses more ribbons than the book has. That no two have the same name is only tested.
 - Each page turn and each ribbon brings the guest to the right page. A ribbon is only moved to a
   page that's open at some time during the part, and a part's moves come in the order that its pages
   are read. That the card asks for each move just when its page is open is only tested.
@@ -74,7 +74,8 @@ These hold for any entries that Python hands over, and for a card or a report be
   remember is always what a card would get.
 
 The proofs don't rule out a crash. Arithmetic and indexes are checked at run time, and so are the
-page ranges that Python hands over.
+page ranges that Python hands over. The planner's memory grows with the square of a service's parts,
+from 16 MB for 500 parts to over 1 GB for 5,000.
 
 ## What's only tested
 - All of the Python, including reading the shorthand, and the command around the proved parts. Drawn
