@@ -17,6 +17,7 @@ HEADING = re.compile(rf"(day|common)\s+({NAME})(?:\s*<\s*({NAME}))?(?:\s*:(.*))?
 PART = re.compile(rf"({NAME})\.({NAME})(?![\w-])\s*(.*)")
 PAGES = re.compile(r"([0-9]+)(?:-([0-9]+))?(?:\s*:(.*))?")
 REFERENCE = re.compile(rf"<\s*({NAME})(?:\s+({NAME})\.({NAME}))?")
+NAMELESS = re.compile(rf"<\s*({NAME})\.({NAME})")
 
 
 class ShorthandError(Exception):
@@ -47,7 +48,9 @@ class Slot(NamedTuple):
 
 @dataclass(frozen=True)
 class Reference:
-    entry: str
+    """`entry` is None in a nameless line, which borrows from the same day."""
+
+    entry: str | None
     slot: Slot
 
 
@@ -134,7 +137,8 @@ class Store:
     def read(self, day, service):
         """The old reader. Returns each part of the service with its text, in order.
 
-        The text is None unless it's the day's own, or is just one reference away.
+        The text is None unless it's the day's own, or is just one reference away. A nameless line
+        is taken as naming the entry where it's written.
         """
         return [(part, self._read_part(day, Slot(service, part))) for part in self.services[service]]
 
@@ -144,7 +148,7 @@ class Store:
         if line is None and entry.base is not None:
             line = Reference(entry.base, slot)
         if isinstance(line, Reference):
-            lender = self.entries.get(line.entry)
+            lender = self.entries.get(line.entry or day)
             line = lender.lines.get(line.slot) if lender else None
         return None if isinstance(line, Reference) else line
 
@@ -175,6 +179,8 @@ def _line(slot, text):
         return Omitted()
     if match := REFERENCE.fullmatch(text):
         return Reference(match[1], Slot(match[2], match[3]) if match[2] else slot)
+    if match := NAMELESS.fullmatch(text):
+        return Reference(None, Slot(match[1], match[2]))
     if match := PAGES.fullmatch(text):
         first, last = _page(match[1]), _page(match[2] or match[1])
         if last < first:

@@ -17,7 +17,7 @@ pub type Finder {
 
 spec fn sums_up(found: Found?, trail: Trail) -> Bool {
   text = found else return trail.end is not :found(_)
-  trail.end == :found(text.wording) and text.links == trail.places.size - 1
+  trail.end == :found(text.wording) and text.links == trail.visits.size - 1
 }
 
 pub fn Finder.new(ordo: Ordo) -> Finder { Finder { ordo, inherited: Map(), known: Map() } }
@@ -49,12 +49,14 @@ fn search(
   edit passed: Map<Place, Int>,
   start: Place,
 ) -> Found? {
+  // Bases are skipped, so the entry of `place` is always "the same day".
   var place = start, links = 0
   loop {
     nearest = try bases.inherit(ordo, edit inherited, place)
     place = match nearest.line {
       :own(wording) => return Found { wording, links: links + nearest.links }
       :borrowed(lender) => lender
+      :nameless(slot) => Place { entry: place.entry, slot }
     }
 
     links += nearest.links + 1

@@ -63,7 +63,7 @@ fn list_days(ordo: Ordo) -> Report {
 fn trace_service(ordo: Ordo, day: Str, service: Str) -> Report {
   trails = ordo.places(day, service).map(place => references.follow(ordo, place))
   rows: List<List<Text>> =
-    trails.map(trail => [trail.places[0].slot.part, "{trail.end}", trail.chain_text()])
+    trails.map(trail => [trail.start().slot.part, "{trail.end}", trail.chain_text()])
   Report {
     text: unicode.format_table(rows, []),
     has_faults: trails.any(trail => trail.wording() is none),

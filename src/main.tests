@@ -256,6 +256,143 @@ test "with too few ribbons, a card moves one and gives the rest by number" with 
   })
 }
 
+// Runs one command on a machine whose file `ordo` has just this text.
+fn expect_run(source: Str, command: Str, expected: CommandResult) {
+  scenarios.run(main, autostart: false, files: [("ordo", "{source}")], () => {
+    expect run_command(command) == expected
+  })
+}
+
+const feast_with_collect = """
+  ribbons: red
+  service lauds: hymn collect
+  service vespers: hymn collect
+  day sunday: Sunday
+    lauds.hymn 109
+    lauds.collect 111
+    vespers.hymn 127
+    vespers.collect < lauds.collect
+  common monks < sunday
+  day st-benedict < monks: Saint Benedict
+    lauds.collect 713: Of Saint Benedict
+  """
+
+test "a feast's Vespers repeats its own collect, by a nameless line two bases away" with scenarios {
+  stdout = """
+    Saint Benedict
+    Vespers
+
+    Before the service
+      Put the red ribbon at page 713.
+
+    1. Hymn
+       Begin on page 127.
+    2. Collect: Of Saint Benedict
+       Go to the red ribbon, at page 713.
+
+    """
+
+  expect_run(feast_with_collect, "card ordo st-benedict vespers", CommandResult { stdout })
+}
+
+test "the readers agree about a nameless line, which is one reference" with scenarios {
+  stdout = """
+    Compared 2 days: 1 simple, 1 with longer chains, 0 with bad references.
+    Found 0 differences.
+
+    """
+
+  expect_run(feast_with_collect, "compare ordo", CommandResult { stdout })
+}
+
+test "a line that names an entry makes it the same day, and a base doesn't" with scenarios {
+  source = """
+    ribbons:
+    service lauds: antiphon collect
+    service vespers: same named lent antiphon
+    day sunday
+      lauds.antiphon 110
+      lauds.collect 111
+      vespers.same < lauds.collect
+      vespers.named < sunday lauds.collect
+      vespers.lent < lauds.collect
+      vespers.antiphon < lauds.antiphon
+    day feast < sunday
+      lauds.antiphon omit
+      lauds.collect 713
+      vespers.lent < sunday
+    """
+
+  stdout = """
+    same      713      feast < sunday < feast lauds.collect
+    named     111      feast < sunday < sunday lauds.collect
+    lent      111      feast < sunday < sunday lauds.collect
+    antiphon  omitted  feast < sunday < feast lauds.antiphon
+
+    """
+
+  expect_run(source, "trace ordo feast vespers", CommandResult { stdout })
+}
+
+const two_collects = "ribbons: red\nservice lauds: collect\nservice vespers: collect\n"
+
+test "a chain may pass one nameless line for two different days" with scenarios {
+  entries = """
+    common ordinary
+      vespers.collect < lauds.collect
+    day sunday < ordinary
+      lauds.collect 111
+    day monday < ordinary
+      lauds.collect < sunday vespers.collect
+    """
+
+  stdout = """
+    collect  111  monday < ordinary < monday lauds.collect < sunday vespers.collect < ordinary < sunday lauds.collect
+
+    """
+
+  expect_run(two_collects + entries, "trace ordo monday vespers", CommandResult { stdout })
+}
+
+test "with no nameless line, coming back is circular even for a different day" with scenarios {
+  entries = """
+    day feast < sunday
+    day sunday
+      lauds.collect 111
+      vespers.collect < monday
+    day monday < sunday
+    """
+
+  stdout = "collect  circular reference  feast < sunday < monday < sunday\n"
+  expect_run(two_collects + entries, "trace ordo feast vespers", CommandResult {
+    exit_code: 1,
+    stdout,
+  })
+}
+
+const repeating_each_other = """
+  common ordinary
+    lauds.collect < vespers.collect
+    vespers.collect < lauds.collect
+  day sunday < ordinary
+    lauds.collect 111
+  day monday < ordinary
+    vespers.collect 169
+  day tuesday < ordinary
+  """
+
+test "a day whose nameless lines go in a circle gets no card" with scenarios {
+  stderr = """
+    ribbons: tuesday vespers.collect: circular reference: tuesday < ordinary < tuesday lauds.collect < ordinary < tuesday vespers.collect
+
+    """
+
+  expect_run(two_collects + repeating_each_other, "card ordo tuesday vespers", CommandResult {
+    exit_code: 1,
+    stderr,
+  })
+}
+
 // The rest goes from a drawn file's text to what the command prints, and compares that with the
 // model.
 

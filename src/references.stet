@@ -1,110 +1,128 @@
 // Follows a chain of references, of any length, to the text that it leads to.
-import ./shorthand { Entry, Ordo, Place, Slot, Wording }
+import ./shorthand { Line, Ordo, Place, Slot, Wording }
+
+// A place on a chain, and the entry that a nameless line there would borrow from.
+pub data Visit { place: Place, same_day: Text }
+
+// A chain's first visit, or the one after a line that names an entry.
+pub fn Visit.at(place: Place) -> Visit { Visit { place, same_day: place.entry } }
 
 // How a chain of references ends at its last place.
 pub type End =
   | found(Wording)
   | no_entry  // The file has no such entry.
   | no_text   // The entry has no line for the part, and no base to borrow it from.
-  | circular  // The place came earlier in the chain.
+  | circular  // The place came earlier in the chain, which would keep coming back to it.
 
 // The places that were looked at, in order.
-pub data Trail { places: List<Place>, end: End }
+pub data Trail { visits: List<Visit>, end: End }
+
+// The line that's written at the place itself.
+pub spec fn line_at(ordo: Ordo, place: Place) -> Line? {
+  entry = try ordo.entries.get(place.entry)
+  entry.lines.get(place.slot)
+}
 
 // The text that's written at the place itself.
 pub spec fn own_text(ordo: Ordo, place: Place) -> Wording? {
-  entry = try ordo.entries.get(place.entry)
-  if entry.lines.get(place.slot) is some(:own(wording)) { wording } else { none }
+  if line_at(ordo, place) is some(:own(wording)) { wording } else { none }
 }
 
-// Whether the shorthand sends a reader from one place to the other.
-pub spec fn refers_to(ordo: Ordo, from: Place, to: Place) -> Bool {
-  entry = ordo.entries.get(from.entry) else return false
-  entry.lines.get(from.slot) == :borrowed(to)
-    or (not entry.lines.has(from.slot) and entry.base == to.entry and to.slot == from.slot)
+// Where the shorthand sends a reader next. Only a line that names an entry changes the same day.
+pub spec fn next_visit(ordo: Ordo, from: Visit) -> Visit? {
+  entry = try ordo.entries.get(from.place.entry)
+  match entry.lines.get(from.place.slot) {
+    some(:own(_)) => none
+    some(:borrowed(place)) => Visit { place, same_day: place.entry }
+    some(:nameless(slot)) => Visit { ..from, place: Place { entry: from.same_day, slot } }
+    none => Visit { ..from, place: Place { entry: try entry.base, slot: from.place.slot } }
+  }
 }
 
-pub spec fn is_chain(ordo: Ordo, start: Place, places: [Place]) -> Bool {
-  places.first() == start
-    and every i in 1..places.size { refers_to(ordo, places[i - 1], places[i]) }
+pub spec fn is_chain(ordo: Ordo, start: Place, visits: [Visit]) -> Bool {
+  visits.first() == Visit { place: start, same_day: start.entry }
+    and every i in 1..visits.size { next_visit(ordo, visits[i - 1]) == visits[i] }
 }
 
-pub spec fn ends_with(ordo: Ordo, places: [Place], end: End) -> Bool {
-  last = places.last() else return false
+// Whether the last visit closes a circle. Coming back to a place does, unless a nameless line has
+// been followed since and the same day is now another entry.
+spec fn comes_back(ordo: Ordo, visits: [Visit]) -> Bool {
+  last = visits.last() else return false
+  any i in 0..visits.size - 1 {
+    visits[i].place == last.place
+      and (visits[i].same_day == last.same_day or every k in i..visits.size - 1 {
+        line_at(ordo, visits[k].place) is not some(:nameless(_))
+      })
+  }
+}
+
+pub spec fn ends_with(ordo: Ordo, visits: [Visit], end: End) -> Bool {
+  last = visits.last()?.place else return false
   match end {
     :found(wording) => own_text(ordo, last) == wording
     :no_entry => not ordo.entries.has(last.entry)
     :no_text => ordo.entries.get(last.entry) is some(entry)
       and not entry.lines.has(last.slot)
       and entry.base is none
-    :circular => places[..places.size - 1].has(last)
+    :circular => comes_back(ordo, visits)
   }
-}
-
-// A chain stays among a finite list of places, which is why it has to end or repeat.
-spec fn borrowed_slots(entry: Entry) -> [Slot] {
-  claim every _, line in entry.lines {
-    if line is :borrowed(place) { result.has(place.slot) }
-  }
-
-  entry.lines.values().filter_map(line => if line is :borrowed(place) { place.slot } else { none })
-}
-
-pub spec fn reachable_slots(ordo: Ordo, start: Place) -> [Slot] {
-  [start.slot] + ordo.entries.values().flat_map(entry => borrowed_slots(entry))
-}
-
-pub spec fn all_places(names: [Text], slots: [Slot]) -> [Place] {
-  claim every place: Place {
-    if names.has(place.entry) and slots.has(place.slot) { result.has(place) }
-  }
-
-  names.flat_map(name => slots.map(slot => Place { entry: name, slot }))
 }
 
 // What one place says: where to look next, or how a chain ends there.
-pub type Link = refers(Place) | ends(End)
+type Link = refers(next: Visit, is_nameless: Bool) | ends(End)
 
-pub fn link_at(ordo: Ordo, place: Place) -> Link {
-  entry = ordo.entries.get(place.entry) else return :ends(:no_entry)
-  match entry.lines.get(place.slot) {
+fn link_at(ordo: Ordo, visit: Visit) -> Link {
+  entry = ordo.entries.get(visit.place.entry) else return :ends(:no_entry)
+  match entry.lines.get(visit.place.slot) {
     some(:own(wording)) => :ends(:found(wording))
-    some(:borrowed(lender)) => :refers(lender)
-    none => :refers(Place { entry: entry.base else return :ends(:no_text), slot: place.slot })
+    some(:borrowed(lender)) => :refers(Visit.at(lender), is_nameless: false)
+    some(:nameless(slot)) =>
+      :refers(Visit.at(Place { entry: visit.same_day, slot }), is_nameless: true)
+    none => {
+      place = Place { entry: entry.base else return :ends(:no_text), slot: visit.place.slot }
+      :refers(Visit { place, same_day: visit.same_day }, is_nameless: false)
+    }
   }
 }
 
 pub fn follow(ordo: Ordo, start: Place) -> Trail {
   // Every link is one that the monks wrote, and what's reported at the end is really there.
-  claim is_chain(ordo, start, result.places)
-  claim ends_with(ordo, result.places, result.end)
+  claim is_chain(ordo, start, result.visits)
+  claim ends_with(ordo, result.visits, result.end)
 
   // A day's own text is the answer, whatever the day borrows. Nor is a lender's ever passed over.
   claim if own_text(ordo, start) is some(wording) { result.end == :found(wording) }
-  claim every place in result.places {
-    if own_text(ordo, place) is some(wording) { result.end == :found(wording) }
+  claim every visit in result.visits {
+    if own_text(ordo, visit.place) is some(wording) { result.end == :found(wording) }
   }
 
   // No circle of references can hang the program.
   claim terminates
 
-  var places = List<Place>(), seen = Set<Place>(), place = start
-  spec slots = reachable_slots(ordo, start)
-  spec reachable = all_places(ordo.entries.keys(), slots)
+  // `earlier` has the visits up to the last nameless line, and `recent` has the places since.
+  var visits = List<Visit>(), earlier = Set<Visit>(), recent = Set<Place>(), visit = Visit.at(start)
+  var recent_from = 0
   loop {
-    invariant slots.has(place.slot)
-    decreases reachable.count(other => not seen.has(other))
+    visits.push(visit)
+    if recent.has(visit.place) or earlier.has(visit) { return Trail { visits, end: :circular } }
+    recent.add(visit.place)
 
-    places.push(place)
-    if seen.has(place) { return Trail { places, end: :circular } }
-    seen.add(place)
+    match link_at(ordo, visit) {
+      :refers(next, is_nameless) => {
+        if is_nameless {
+          earlier.extend(visits[recent_from..])
+          recent = Set()
+          recent_from = visits.size
+        }
 
-    match link_at(ordo, place) {
-      :refers(lender) => place = lender
-      :ends(end) => return Trail { places, end }
+        visit = next
+      }
+      :ends(end) => return Trail { visits, end }
     }
   }
 }
+
+pub fn Trail.start(self) -> read Place { @visits[0].place }
 
 pub fn Trail.wording(self) -> Wording? {
   if @end is :found(wording) { wording } else { none }
@@ -112,10 +130,11 @@ pub fn Trail.wording(self) -> Wording? {
 
 // The chain in the shorthand's own style, as in "feast < monks < sunday lauds.hymn".
 pub fn Trail.chain_text(self) -> Text {
-  var text = @places[0].entry
-  for i in 1..@places.size {
-    text.add(" < {@places[i].entry}")
-    if @places[i].slot != @places[i - 1].slot { text.add(" {@places[i].slot}") }
+  var text = @start().entry
+  for i in 1..@visits.size {
+    place = @visits[i].place
+    text.add(" < {place.entry}")
+    if place.slot != @visits[i - 1].place.slot { text.add(" {place.slot}") }
   }
 
   text
@@ -135,5 +154,5 @@ pub End is Shown {
 
 // Says what's wrong with a chain that found no text.
 pub fn Trail.fault_text(self) -> Text {
-  "{@places[0].entry} {@places[0].slot}: {@end}: {@chain_text()}"
+  "{@start().entry} {@start().slot}: {@end}: {@chain_text()}"
 }

@@ -18,6 +18,7 @@ type Note =
   | omitted
   | same_part(Name)
   | borrowed(Spot)
+  | nameless(service: Service, part: Part)
 
 // `notes` has a row for each service, and in it a note for each part.
 data Draft { is_common: Bool, has_title: Bool, base: Name?, notes: [[Note; 3]; 2] }
@@ -87,6 +88,7 @@ fn Sample.line_text(self, spot: Spot) -> Text {
     :omitted => "omit"
     :same_part(lender) => "< {lender}"
     :borrowed(lent) => "< {lent.name} {lent.slot_text()}"
+    :nameless(service, part) => "< {service}.{part}"
   }
 }
 
@@ -109,9 +111,17 @@ pub fn Sample.source(self) -> Text {
 // `chain` has each spot that was looked at, and `end` is the pages, "omitted" or what's wrong.
 pub data Lookup { chain: List<Spot>, end: Text, is_found: Bool = false, passage: Passage? = none }
 
-pub fn Sample.look_up(self, spot: Spot, earlier: [Spot] = []) -> Lookup {
-  chain = earlier + [spot]
-  if earlier.has(spot) { return Lookup { chain, end: "circular reference" } }
+pub fn Sample.look_up(self, spot: Spot) -> Lookup { @look_from(spot, spot.name, []) }
+
+// Each of the `earlier` spots comes with the entry that was "the same day" there.
+fn Sample.look_from(self, spot: Spot, day: Name, earlier: [(Spot, Name)]) -> Lookup {
+  path = earlier + [(spot, day)]
+  chain = path.map(step => step.0)
+  for at, (was, day_then) in earlier {
+    goes_on = day != day_then and earlier[at..].any(step => @note(step.0) is :nameless(_, _))
+    if was == spot and not goes_on { return Lookup { chain, end: "circular reference" } }
+  }
+
   if spot.name is :lost { return Lookup { chain, end: "missing entry" } }
   match @note(spot) {
     :printed(length, has_title) => {
@@ -119,10 +129,11 @@ pub fn Sample.look_up(self, spot: Spot, earlier: [Spot] = []) -> Lookup {
       Lookup { chain, end: passage.pages_text(), is_found: true, passage }
     }
     :omitted => Lookup { chain, end: "omitted", is_found: true }
-    :same_part(lender) => @look_up(Spot { ..spot, name: lender }, chain)
-    :borrowed(lent) => @look_up(lent, chain)
+    :same_part(lender) => @look_from(Spot { ..spot, name: lender }, lender, path)
+    :borrowed(lent) => @look_from(lent, lent.name, path)
+    :nameless(service, part) => @look_from(Spot { name: day, service, part }, day, path)
     :blank => if @base(spot.name) is some(base) {
-      @look_up(Spot { ..spot, name: base }, chain)
+      @look_from(Spot { ..spot, name: base }, day, path)
     } else {
       Lookup { chain, end: "missing text" }
     }

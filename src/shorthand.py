@@ -32,7 +32,8 @@ def _entry(entry):
 
 def _line(line):
     if isinstance(line, ordo.Reference):
-        return Line.borrowed(Place(line.entry, Slot(*line.slot)))
+        slot = Slot(*line.slot)
+        return Line.nameless(slot) if line.entry is None else Line.borrowed(Place(line.entry, slot))
     return Line.own(_wording(line))
 
 

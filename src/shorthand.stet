@@ -22,7 +22,8 @@ pub Slot is Shown {
 // A part of a service in one entry, such as the hymn at Sunday's vespers.
 pub data Place { entry: Text, slot: Slot }
 
-pub type Line = own(Wording) | borrowed(Place)
+// A nameless line borrows a part from the same day, whichever day that turns out to be.
+pub type Line = own(Wording) | borrowed(Place) | nameless(Slot)
 
 // A day, or a common, which only lends its texts. It borrows from `base` each part that it has no
 // line for. The title may be empty.

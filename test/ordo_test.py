@@ -33,6 +33,10 @@ class Storing(unittest.TestCase):
             }),
         })
 
+    def test_a_nameless_line_is_stored_with_no_entry(self):
+        store = Store(BOOK + "day lauds\nlauds.hymn<lauds.psalms\nlauds.psalms < lauds")
+        self.assertEqual(store.entries["lauds"].lines, {HYMN: Reference(None, PSALMS), PSALMS: Reference("lauds", PSALMS)})
+
     def test_a_file_from_windows_is_read(self):
         store = Store("\ufeff" + (BOOK + "day a\nlauds.hymn 7\n").replace("\n", "\r\n"))
         self.assertEqual(store.entries["a"].lines, {HYMN: Printed(7, 7)})
@@ -68,6 +72,9 @@ class Storing(unittest.TestCase):
             ("lauds.hymn 2 4", "expected pages"),
             ("lauds.hymn -2", "expected pages"),
             ("lauds.hymn < a b", "expected pages"),
+            ("lauds.hymn <", "expected pages"),
+            ("lauds.hymn < lauds.", "expected pages"),
+            ("lauds.hymn < lauds.psalms a", "expected pages"),
             ("lauds.hymn 0", "begin at 1"),
             ("lauds.hymn 212-14", "backward"),
             (f"lauds.hymn {2**63}", "too large"),
@@ -90,6 +97,13 @@ class Reading(unittest.TestCase):
           lauds.psalms < feast lauds.hymn
           lauds.hymn < nowhere
         day circle < circle
+        day repeats
+          lauds.psalms 40
+          lauds.hymn < lauds.psalms
+        day heir < repeats
+          lauds.psalms 50
+        day borrower < sunday
+          lauds.hymn < lauds.psalms
     """)
 
     def first_pages(self, day):
@@ -103,6 +117,11 @@ class Reading(unittest.TestCase):
 
     def test_only_one_reference_is_followed(self):
         self.assertEqual(self.first_pages("octave"), [None, 30])
+
+    def test_a_nameless_line_names_the_entry_where_it_is_written(self):
+        self.assertEqual(self.first_pages("repeats"), [40, 40])
+        self.assertEqual(self.first_pages("heir"), [50, None])
+        self.assertEqual(self.first_pages("borrower"), [10, None])
 
     def test_a_bad_reference_gives_no_page(self):
         self.assertEqual(self.first_pages("swapped"), [30, None])
