@@ -1,7 +1,7 @@
 // Finds every bad reference in a file, even one that no day's card depends on yet.
 import ./finder { Finder }
 import ./references { End, follow }
-import ./shorthand { Ordo, Place }
+import ./shorthand { Line, Ordo, Place, Slot }
 
 // The report for each entry whose base doesn't exist, or leads back to the entry.
 fn base_faults(ordo: Ordo) -> Map<Text, Text> {
@@ -28,11 +28,23 @@ fn base_faults(ordo: Ordo) -> Map<Text, Text> {
   found
 }
 
-// A day needs a text for every part. A common needs only those that it has a line for.
+spec fn is_listed(ordo: Ordo, slot: Slot) -> Bool {
+  ordo.services.get(slot.service) is some(parts) and parts.has(slot.part)
+}
+
+// A day needs a text for every part. A common needs only those that it has a line for, and leaves
+// a nameless line to the days, unless no day could have the part that it points to.
 spec fn needs_text(ordo: Ordo, place: Place) -> Bool {
   entry = ordo.entries.get(place.entry) else return false
-  if not entry.is_day { return entry.lines.has(place.slot) }
-  ordo.services.get(place.slot.service) is some(parts) and parts.has(place.slot.part)
+  if entry.is_day { return is_listed(ordo, place.slot) }
+  line = entry.lines.get(place.slot) else return false
+  not (line is :nameless(slot) and is_listed(ordo, slot))
+}
+
+fn is_left_to_days(ordo: Ordo, line: Line) -> Bool {
+  :nameless(slot) = line else return false
+  parts = ordo.services.get(slot.service) else return false
+  parts.has(slot.part)
 }
 
 fn places_to_check(ordo: Ordo, name: Str) -> List<Place> {
@@ -42,7 +54,8 @@ fn places_to_check(ordo: Ordo, name: Str) -> List<Place> {
 
   entry = ordo.entries[name]
   if not entry.is_day {
-    return entry.lines.keys().map(slot => Place { entry: name, slot })
+    slots = entry.lines.keys().filter(slot => not is_left_to_days(ordo, entry.lines[slot]))
+    return slots.map(slot => Place { entry: name, slot })
   }
 
   // A part that's said twice is checked once.

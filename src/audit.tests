@@ -22,6 +22,20 @@ test "a reference to a part that no service lists is missing" {
   ]
 }
 
+test "a common's nameless line is left to the days, unless no day could supply the part" {
+  expect faults_in("common a\nlauds.psalm < lauds.antiphon") == []
+  expect faults_in("common a\nlauds.psalm < lauds.psalm") == []
+  expect faults_in("common a\nlauds.psalm < sext.psalm\nlauds.antiphon < lauds.hymn") == [
+    "a lauds.psalm: missing text: a < a sext.psalm",
+    "a lauds.antiphon: missing text: a < a lauds.hymn",
+  ]
+}
+
+test "a common that's named has to supply the part that its nameless line points to" {
+  expect faults_in("common a\nlauds.psalm < lauds.antiphon\ncommon b\nlauds.psalm < a")
+    == ["b lauds.psalm: missing text: b < a < a lauds.antiphon"]
+}
+
 test "a bad base is found even if nothing is borrowed from it" {
   expect faults_in("day a < b\nlauds.psalm 1\nlauds.antiphon 2") == ["a: missing entry: a < b"]
   expect faults_in("common a < a") == ["a: circular reference: a < a"]

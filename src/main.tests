@@ -393,6 +393,41 @@ test "a day whose nameless lines go in a circle gets no card" with scenarios {
   })
 }
 
+test "check reports a circle of nameless lines just for the day that doesn't break it"
+    with scenarios {
+  stdout = """
+    tuesday lauds.collect: circular reference: tuesday < ordinary < tuesday vespers.collect < ordinary < tuesday lauds.collect
+    tuesday vespers.collect: circular reference: tuesday < ordinary < tuesday lauds.collect < ordinary < tuesday vespers.collect
+
+    """
+
+  expect_run(two_collects + repeating_each_other, "check ordo", CommandResult {
+    exit_code: 1,
+    stdout,
+  })
+}
+
+test "check blames a common for a misspelled part, and a day for one that it lacks" with scenarios {
+  entries = """
+    common ordinary
+      vespers.collect < lauds.collect
+    common advent
+      vespers.collect < lauds.colect
+    day sunday < ordinary
+      lauds.collect 111
+    day monday < ordinary
+    """
+
+  stdout = """
+    advent vespers.collect: missing text: advent < advent lauds.colect
+    monday lauds.collect: missing text: monday < ordinary
+    monday vespers.collect: missing text: monday < ordinary < monday lauds.collect < ordinary
+
+    """
+
+  expect_run(two_collects + entries, "check ordo", CommandResult { exit_code: 1, stdout })
+}
+
 // The rest goes from a drawn file's text to what the command prints, and compares that with the
 // model.
 

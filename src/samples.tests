@@ -169,12 +169,20 @@ fn Sample.base_fault(self, name: Name) -> Text? {
   none
 }
 
+// The lines that are followed for a common itself.
+fn Sample.common_spots(self, name: Name) -> List<Spot> {
+  @written_spots(name).filter(spot => match @note(spot) {
+    :nameless(service, part) => not @orders[Int(service)].has(part)
+    else => true
+  })
+}
+
 // All that `check` should report.
 pub fn Sample.faults(self) -> List<Text> {
   var expected = List<Text>()
   for name in @names() {
     if @base_fault(name) is some(fault) { expected.push(fault) }
-    spots = if @days().has(name) { @all_spots(name) } else { @written_spots(name) }
+    spots = if @days().has(name) { @all_spots(name) } else { @common_spots(name) }
 
     for lookup in spots.map(spot => @look_up(spot)) {
       if not lookup.is_found { expected.push(lookup.fault_text()) }
