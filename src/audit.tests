@@ -48,7 +48,7 @@ test "a bad base is blamed on the entries that have to be mended" {
 }
 
 test "the faults are just those of the model, in every entry and service" (drawn: Sample) {
-  for sample in [drawn, drawn.mended()] {
+  for sample in [drawn, drawn.mended(), drawn.crowded()] {
     expect faults(Store.parse(sample.source()).ordo()) == sample.faults()
   }
 }

@@ -9,7 +9,7 @@ fn expected_reach(sample: Sample, day: Name) -> Reach {
 }
 
 test "the readers agree, and each day is of the kind that the model says" (drawn: Sample) {
-  for sample in [drawn, drawn.mended()] {
+  for sample in [drawn, drawn.mended(), drawn.crowded()] {
     comparison = compare(Store.parse(sample.source()))
     expect comparison.differences == []
     expect comparison.days == sample.days().map(day => expected_reach(sample, day))

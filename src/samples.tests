@@ -210,3 +210,27 @@ pub fn Sample.mended(self) -> Sample {
 
   sample
 }
+
+// Few drawn chains come back to a spot for another day. This leaves one part in each service, gives
+// every entry a base and points every reference at a real spot, so that many do.
+pub fn Sample.crowded(self) -> Sample {
+  var sample = Sample { ..self, orders: [[:hymn], [:hymn]] }
+  for edit draft in sample.drafts {
+    draft.base = written(draft.base else :a)
+    for edit notes in draft.notes {
+      notes[Int(Part.hymn)] = match notes[Int(Part.hymn)] {
+        :blank | :printed(_, false) | :same_part(_) => :blank
+        :printed(length, true) => :printed(length, true)
+        :omitted => :nameless(:lauds, :hymn)
+        :borrowed(lent) => :borrowed(Spot { ..lent, name: written(lent.name), part: :hymn })
+        :nameless(service, _) => :nameless(service, :hymn)
+      }
+    }
+  }
+
+  sample
+}
+
+fn written(name: Name) -> Name {
+  if name is :lost { :a } else { name }
+}
