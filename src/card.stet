@@ -1,4 +1,5 @@
 // Works out a guest's card for one service of one day.
+import ./finder { Finder }
 import ./references { Trail, follow, own_text }
 import ./ribbons { Move, Plan }
 import ./shorthand { Ordo, Page, Place, Slot, Wording }
@@ -142,8 +143,13 @@ fn resolve(ordo: Ordo, places: [Place]) -> List<Wording> {
 
   var wordings = List<Wording>(), broken = List<Trail>()
   for place in places {
-    trail = follow(ordo, place)
-    if trail.end is :found(wording) { wordings.push(wording) } else { broken.push_unique(trail) }
+    // A chain may pass the same bases for many days, and a Finder only follows them once. Each part
+    // has its own, so that memory doesn't grow with the number of parts.
+    var texts = Finder(ordo)
+    match texts.find(place) {
+      some(found) => wordings.push(found.wording)
+      none => broken.push_unique(follow(ordo, place))
+    }
   }
 
   if not broken.is_empty() { fail BadReferences { trails: broken } }

@@ -1,28 +1,14 @@
 #!/usr/bin/env python3
 """Runs the built program, $PROGRAM, on files far larger than an abbey's."""
 import itertools
-import os
 import random
-import subprocess
-import time
+import sys
+
+sys.dont_write_bytecode = True
+
+from timed import run
 
 random.seed(1)
-
-# No run takes over a few seconds. One whose time grew with the square of its file would take minutes.
-TIME_LIMIT = 30
-
-
-def run(lines, command, *operands, exit_code=0):
-    with open("ordo", "w") as file:
-        file.write("\n".join(["ribbons: red green gold blue white", *lines]))
-
-    start = time.monotonic()
-    arguments = [os.environ["PROGRAM"], command, "ordo", *operands]
-    done = subprocess.run(arguments, capture_output=True, text=True, timeout=TIME_LIMIT)
-    print(f"{command}, {len(lines)} lines: {time.monotonic() - start:.1f} s")
-    assert done.returncode == exit_code, done.stderr[:1000]
-    return done.stdout + done.stderr
-
 
 # Three years of days, with eight services of twenty parts. Chains are up to ten references long.
 parts = [f"part{n}" for n in range(20)]
