@@ -53,6 +53,26 @@ difference. It's 2 for a command line or a file that can't be used, and 3 if out
       vespers.collect   < sunday vespers.antiphon
       vespers.antiphon  omit
 
+### Borrowing from the same day
+A line with no name borrows from the same day: the one whose card is being made, however many bases
+away the line is. So Sunday, or a common, can say once that Vespers repeats the collect of Lauds.
+
+    day sunday
+      lauds.collect    111
+      vespers.collect  < lauds.collect
+
+    day st-benedict < sunday
+      lauds.collect    713
+
+| With this line | Sunday's Vespers has | Saint Benedict's has |
+|-|-|-|
+| Under Sunday, `vespers.collect < lauds.collect` | 111 | 713, his own |
+| Under Sunday, `vespers.collect < sunday lauds.collect` | 111 | 111, since the line names Sunday |
+| The first, and under the feast, `vespers.collect < sunday` | 111 | 111, just as on Sunday's card |
+
+Once a chain follows a line that names an entry, that entry is "the same day" from there on. `trace`
+shows which day a nameless line went to, as in `st-benedict < sunday < st-benedict lauds.collect`.
+
 ## What's proved
 These hold for any entries that Python hands over, and for a card or a report before it's printed.
 - A card lists every part of the service, exactly in the abbey's order.

@@ -25,7 +25,7 @@ day sunday < ordinary: Sunday
   vespers.responsory  126
   vespers.hymn        127: Lucis Creator optime
   vespers.antiphon    128
-  vespers.collect     < sunday lauds.collect
+  vespers.collect     < lauds.collect
 
 day monday < ordinary: Monday
   lauds.psalms        140-146: Psalms 66, 50, 5 and 35
@@ -51,9 +51,9 @@ day advent-1-monday < monday: Monday of the First Week of Advent
   lauds.collect       415
   vespers.hymn        < advent
   vespers.antiphon    414
-  vespers.collect     < advent-1-monday lauds.collect
+  vespers.collect     < lauds.collect
 
-# A feast takes Sunday's psalms.
+# A feast takes Sunday's psalms. Like Sunday, it repeats its own Lauds collect at Vespers.
 common monks < sunday
   lauds.reading       900
   lauds.responsory    901
@@ -66,5 +66,4 @@ day st-benedict < monks: Saint Benedict, Abbot
   lauds.collect       713
   vespers.hymn        714-715: Gemma caelestis
   vespers.antiphon    716
-  vespers.collect     < st-benedict lauds.collect
   vespers.blessing    omit

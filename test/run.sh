@@ -30,6 +30,9 @@ expect_text out 'Compared 4 days: 2 simple, 2 with longer chains, 0 with bad ref
 expect_exit 0 "$PROGRAM" card "$abbey" st-benedict lauds
 expect_text out 'Hymn: Inter aeternas'
 
+expect_exit 0 "$PROGRAM" trace "$abbey" st-benedict vespers
+expect_text out '713      st-benedict < monks < sunday < st-benedict lauds.collect'
+
 sed 's/common monks < sunday/common monks < st-benedict/' "$abbey" > circle
 expect_exit 1 "$PROGRAM" card circle st-benedict lauds
 expect_text err 'st-benedict lauds.psalms: circular reference: st-benedict < monks < st-benedict'
