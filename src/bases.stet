@@ -1,6 +1,8 @@
 // Finds the line that a place gets from its entry's bases. Many entries share the same bases, so it
 // remembers where each place led, and follows no base twice for the same part.
+import ./references { Visit, line_at }
 import ./shorthand { Line, Ordo, Place }
+import ./walks { Distance, is_broken, text_after, walk }
 
 // The nearest line for a part, and how many bases away it is.
 pub data Inherited { line: Line, links: Int } where links >= 0
@@ -28,6 +30,13 @@ pub spec fn is_settled(ordo: Ordo, known: Map<Place, Inherited?>, place: Place) 
 spec fn is_one_further(far: Inherited?, near: Inherited?) -> Bool {
   a = far else return near is none
   near is some(b) and a.line == b.line and a.links == b.links + 1
+}
+
+// Whether a reader who begins at `from` comes to this line, and still has the same day.
+pub spec fn comes_to(ordo: Ordo, from: Visit, nearest: Inherited) -> Bool {
+  walk(ordo, from, nearest.links) is some(visit)
+    and visit.same_day == from.same_day
+    and line_at(ordo, visit.place) == nearest.line
 }
 
 // Follows the bases as far as they're new, and then notes each place on the way back. Returns none
@@ -85,4 +94,48 @@ pub fn inherit(ordo: Ordo, edit known: Map<Place, Inherited?>, start: Place) -> 
   }
 
   found
+}
+
+// What's known of a place is true, whichever day a reader comes there for.
+pub proof fn known_is_true(ordo: Ordo, known: Map<Place, Inherited?>, from: Visit) {
+  require every place, _ in known { is_settled(ordo, known, place) }
+  require known.has(from.place)
+  claim if known[from.place] is some(nearest) {
+    comes_to(ordo, from, nearest)
+  } else {
+    is_broken(ordo, from)
+  }
+
+  if known[from.place] is some(nearest) {
+    line_ahead(ordo, known, from, nearest)
+  } else {
+    prove every far: Distance { text_after(ordo, from, far.links) is none } by {
+      no_text_ahead(ordo, known, from, far.links)
+    }
+  }
+}
+
+proof fn line_ahead(ordo: Ordo, known: Map<Place, Inherited?>, from: Visit, nearest: Inherited) {
+  require every place, _ in known { is_settled(ordo, known, place) }
+  require known.has(from.place), known[from.place] == nearest
+  claim comes_to(ordo, from, nearest)
+  decreases nearest.links
+
+  prove is_settled(ordo, known, from.place)
+
+  if source_at(ordo, from.place) is :base(place) and known[place] is some(lent) {
+    line_ahead(ordo, known, Visit { ..from, place }, lent)
+  }
+}
+
+proof fn no_text_ahead(ordo: Ordo, known: Map<Place, Inherited?>, from: Visit, links: Int) {
+  require every place, _ in known { is_settled(ordo, known, place) }
+  require known.has(from.place), known[from.place] is none
+  claim text_after(ordo, from, links) is none
+
+  prove is_settled(ordo, known, from.place)
+
+  if links > 0 and source_at(ordo, from.place) is :base(place) {
+    no_text_ahead(ordo, known, Visit { ..from, place }, links - 1)
+  }
 }

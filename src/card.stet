@@ -4,6 +4,7 @@ import ./references { Trail, follow, own_text }
 import ./ribbons { Move, Plan }
 import ./shorthand { Ordo, Page, Place, Slot, Wording }
 import ./turns { Turn, spread }
+import ./walks { has_text }
 
 // The guest makes the turn first, and then moves ribbons as they read.
 pub data Step { part: Text, wording: Wording, turn: Turn, moves: List<Move> }
@@ -78,15 +79,24 @@ pub fn make(ordo: Ordo, day: Str, service: Str) -> Card {
   require ordo.services.has(service)
 
   // There's a card unless some part's chain is broken.
-  claim fails == any part in ordo.services[service] {
-    follow(ordo, place_of(day, service, part)).end is not :found(_)
+  claim if fails {
+    any part in ordo.services[service] {
+      follow(ordo, place_of(day, service, part)).end is not :found(_)
+    }
+  }
+
+  claim if succeeds {
+    every part in ordo.services[service] {
+      if follow(ordo, place_of(day, service, part)) returns trail { trail.end is :found(_) }
+    }
   }
 
   // A refusal has the chain of every such part, and only those.
   claim if fails BadReferences { trails } {
     every part in ordo.services[service] {
-      trail = follow(ordo, place_of(day, service, part))
-      if trail.end is not :found(_) { trails.has(trail) }
+      if follow(ordo, place_of(day, service, part)) returns trail {
+        trail.end is :found(_) or trails.has(trail)
+      }
     }
   }
 
@@ -106,7 +116,16 @@ pub fn make(ordo: Ordo, day: Str, service: Str) -> Card {
   // Each part has the text that its chain leads to, which is the day's own if there is one.
   claim if succeeds {
     every step in result.steps {
-      follow(ordo, place_of(day, service, step.part)).end == :found(step.wording)
+      if follow(ordo, place_of(day, service, step.part)) returns trail {
+        trail.end == :found(step.wording)
+      }
+    }
+  }
+
+  // That holds even of a chain that's too long for `follow` to list.
+  claim if succeeds {
+    every step in result.steps {
+      has_text(ordo, place_of(day, service, step.part), step.wording)
     }
   }
 
@@ -131,8 +150,9 @@ pub fn make(ordo: Ordo, day: Str, service: Str) -> Card {
 
 fn resolve(ordo: Ordo, places: [Place]) -> List<Wording> {
   claim if succeeds {
-    result.size == places.size
-      and every i, place in places { follow(ordo, place).end == :found(result[i]) }
+    result.size == places.size and every i, place in places {
+      if follow(ordo, place) returns trail { trail.end == :found(result[i]) }
+    }
   }
 
   claim if succeeds {
@@ -141,8 +161,33 @@ fn resolve(ordo: Ordo, places: [Place]) -> List<Wording> {
     }
   }
 
+  claim if succeeds {
+    every i, place in places { has_text(ordo, place, result[i]) }
+  }
+
   var wordings = List<Wording>(), broken = List<Trail>()
-  for place in places {
+  for at, place in places {
+    invariant if broken.is_empty() { wordings.size == at }
+    invariant if broken.is_empty() {
+      every i in 0..at {
+        if follow(ordo, places[i]) returns trail { trail.end == :found(wordings[i]) }
+      }
+    }
+
+    invariant if broken.is_empty() {
+      every i in 0..at {
+        if own_text(ordo, places[i]) is some(own) { wordings[i] == own }
+      }
+    }
+
+    invariant if broken.is_empty() {
+      every i in 0..at { has_text(ordo, places[i], wordings[i]) }
+    }
+
+    invariant every i in 0..at {
+      if follow(ordo, places[i]) returns trail { trail.end is :found(_) or broken.has(trail) }
+    }
+
     // A chain may pass the same bases for many days, and a Finder only follows them once. Each part
     // has its own, so that memory doesn't grow with the number of parts.
     var texts = Finder(ordo)

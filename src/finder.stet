@@ -1,8 +1,9 @@
 // Finds the texts of many places in one file. Chains run into each other, so it goes from line to
 // line, skipping the bases between them, and remembers where each borrowed line led.
 import ./bases { Inherited, is_settled }
-import ./references { Trail, follow }
+import ./references { Trail, Visit, follow }
 import ./shorthand { Ordo, Place, Wording }
+import ./walks { Distance, has_text, is_broken, text_after, walk }
 
 // A place's text, and how many references away it is.
 pub data Found { wording: Wording, links: Int } where links >= 0
@@ -14,6 +15,17 @@ pub type Finder {
   known: Map<Place, Found?>,
 }
   claim every place, _ in @inherited { is_settled(@ordo, @inherited, place) }
+  claim every place, found in @known { is_answer(@ordo, place, found) }
+
+// Whether this is what a reader finds who follows the place's chain link by link.
+spec fn is_answer(ordo: Ordo, place: Place, found: Found?) -> Bool {
+  text = found else return is_broken(ordo, Visit.at(place))
+  text_after(ordo, Visit.at(place), text.links) == text.wording
+}
+
+spec fn leads_to(ordo: Ordo, from: Place, to: Place, links: Int) -> Bool {
+  links >= 0 and walk(ordo, Visit.at(from), links) == Visit.at(to)
+}
 
 spec fn sums_up(found: Found?, trail: Trail) -> Bool {
   text = found else return trail.end is not :found(_)
@@ -25,12 +37,34 @@ pub fn Finder.new(ordo: Ordo) -> Finder { Finder { ordo, inherited: Map(), known
 // Returns none if the chain from `start` is broken.
 pub fn Finder.find(edit self, start: Place) -> Found? {
   // The answer is the one that a card would get, whatever was looked up before.
-  claim sums_up(result, follow(@ordo, start))
+  claim sums_up(result, follow(@ordo, start)) by {
+    answer_fits_trail(@ordo, start, result, follow(@ordo, start))
+  }
+
+  claim if references.own_text(@ordo, start) is some(own) { result?.wording == own } by {
+    if references.own_text(@ordo, start) is not none {
+      walks.one_text(@ordo, Visit.at(start), 0, result?.links else 0)
+    }
+  }
+
+  claim if result is some(text) { has_text(@ordo, start, text.wording) } by {
+    prove if result is some(text) {
+      text_after(@ordo, Visit.at(start), Distance { links: text.links }.links) == text.wording
+    }
+  }
+
   claim terminates
 
   var passed = Map<Place, Int>()
   found = search(@ordo, edit @inherited, @known, edit passed, start)
-  for place, links in passed { @known[place] = shifted(found, -links) }
+  for place, links in passed {
+    invariant every other, answer in @known { is_answer(@ordo, other, answer) }
+
+    rest = shifted(found, -links)
+    proof answers_alike(@ordo, start, place, links, found, rest)
+    @known[place] = rest
+  }
+
   found
 }
 
@@ -49,19 +83,85 @@ fn search(
   edit passed: Map<Place, Int>,
   start: Place,
 ) -> Found? {
+  proved require every place, _ in inherited { is_settled(ordo, inherited, place) }
+  proved require every place, found in known { is_answer(ordo, place, found) }
+  proved require passed.is_empty()
+  claim every place, _ in inherited { is_settled(ordo, inherited, place) }
+  claim every place, links in passed { leads_to(ordo, start, place, links) }
+  claim is_answer(ordo, start, result)
+  claim terminates
+
   // Bases are skipped, so the entry of `place` is always "the same day".
   var place = start, links = 0
+  spec slots = references.reachable_slots(ordo, start)
+  spec reachable = references.all_places(ordo.entries.keys(), slots)
   loop {
-    nearest = try bases.inherit(ordo, edit inherited, place)
-    place = match nearest.line {
-      :own(wording) => return Found { wording, links: links + nearest.links }
+    invariant every other, _ in inherited { is_settled(ordo, inherited, other) }
+    invariant leads_to(ordo, start, place, links)
+    invariant every other, before in passed {
+      before <= links and leads_to(ordo, start, other, before)
+    }
+
+    invariant slots.has(place.slot)
+    decreases (reachable.count(other => not passed.has(other)), Int(ordo.entries.has(place.entry)))
+
+    nearest = bases.inherit(ordo, edit inherited, place)
+    proof bases.known_is_true(ordo, inherited, Visit.at(place))
+    proof walks.broken_alike(ordo, Visit.at(start), Visit.at(place), links)
+    Inherited { line, links: skipped } = try nearest
+    prove ordo.entries.has(place.entry)
+    prove if references.lent_slot(line) is some(slot) { slots.has(slot) }
+    proof walks.walks_add(ordo, Visit.at(start), links, skipped)
+    proof walks.walks_add(ordo, Visit.at(start), links + skipped, 1)
+    place = match line {
+      :own(wording) => return Found { wording, links: links + skipped }
       :borrowed(lender) => lender
       :nameless(slot) => Place { entry: place.entry, slot }
     }
 
-    links += nearest.links + 1
-    if known.get(place) is some(found) { return shifted(found, links) }
-    if passed.has(place) { return none }
+    links += skipped + 1
+    prove leads_to(ordo, start, place, links)
+    if known.get(place) is some(rest) {
+      found = shifted(rest, links)
+      proof answers_alike(ordo, start, place, links, found, rest)
+      return found
+    }
+
+    if passed.has(place) {
+      proof walks.repeats_forever(ordo, Visit.at(start), passed[place], links)
+      return none
+    }
+
     passed[place] = links
+  }
+}
+
+// Whether both chains are broken, or they have the same text and `far` has this many more links.
+spec fn is_further(far: Found?, near: Found?, links: Int) -> Bool {
+  a = far else return near is none
+  near is some(b) and a.wording == b.wording and a.links == b.links + links
+}
+
+proof fn answers_alike(ordo: Ordo, from: Place, to: Place, links: Int, far: Found?, near: Found?) {
+  require leads_to(ordo, from, to, links), is_further(far, near, links)
+  claim is_answer(ordo, from, far) == is_answer(ordo, to, near)
+
+  walks.broken_alike(ordo, Visit.at(from), Visit.at(to), links)
+  if near is some(text) { walks.walks_add(ordo, Visit.at(from), links, text.links) }
+}
+
+proof fn answer_fits_trail(ordo: Ordo, start: Place, found: Found?, trail: Trail) {
+  require is_answer(ordo, start, found)
+  require references.is_chain(ordo, start, trail.visits),
+    references.ends_with(ordo, trail.visits, trail.end)
+  claim sums_up(found, trail)
+
+  walks.trail_is_true(ordo, start, trail)
+  if found is some(text) {
+    walks.one_text(ordo, Visit.at(start), text.links, trail.visits.size - 1)
+  }
+
+  if trail.end is :found(_) {
+    walks.one_text(ordo, Visit.at(start), trail.visits.size - 1, 0)
   }
 }

@@ -1,5 +1,5 @@
 // Follows a chain of references, of any length, to the text that it leads to.
-import ./shorthand { Line, Ordo, Place, Slot, Wording }
+import ./shorthand { Entry, Line, Ordo, Place, Slot, Wording }
 
 // A place on a chain, and the entry that a nameless line there would borrow from.
 pub data Visit { place: Place, same_day: Text }
@@ -44,16 +44,17 @@ pub spec fn is_chain(ordo: Ordo, start: Place, visits: [Visit]) -> Bool {
     and every i in 1..visits.size { next_visit(ordo, visits[i - 1]) == visits[i] }
 }
 
-// Whether the last visit closes a circle. Coming back to a place does, unless a nameless line has
-// been followed since and the same day is now another entry.
-spec fn comes_back(ordo: Ordo, visits: [Visit]) -> Bool {
-  last = visits.last() else return false
-  any i in 0..visits.size - 1 {
-    visits[i].place == last.place
-      and (visits[i].same_day == last.same_day or every k in i..visits.size - 1 {
-        line_at(ordo, visits[k].place) is not some(:nameless(_))
-      })
-  }
+// Whether the last visit closes a circle with the one at `at`. Coming back to a place does, unless
+// a nameless line has been followed since and the same day is now another entry.
+pub spec fn closes_circle(ordo: Ordo, visits: [Visit], at: Int) -> Bool {
+  last = visits.size - 1
+  if not (0 <= at < last) or visits[at].place != visits[last].place { return false }
+  visits[at].same_day == visits[last].same_day
+    or every i in at..last { line_at(ordo, visits[i].place) is not some(:nameless(_)) }
+}
+
+spec fn is_circular(ordo: Ordo, visits: [Visit]) -> Bool {
+  any at in 0..visits.size { closes_circle(ordo, visits, at) }
 }
 
 pub spec fn ends_with(ordo: Ordo, visits: [Visit], end: End) -> Bool {
@@ -64,8 +65,49 @@ pub spec fn ends_with(ordo: Ordo, visits: [Visit], end: End) -> Bool {
     :no_text => ordo.entries.get(last.entry) is some(entry)
       and not entry.lines.has(last.slot)
       and entry.base is none
-    :circular => comes_back(ordo, visits)
+    :circular => is_circular(ordo, visits)
   }
+}
+
+// A chain stays among a finite list of visits, which is why it has to end or repeat.
+pub spec fn lent_slot(line: Line) -> Slot? {
+  match line {
+    :own(_) => none
+    :borrowed(place) => place.slot
+    :nameless(slot) => slot
+  }
+}
+
+spec fn borrowed_slots(entry: Entry) -> [Slot] {
+  claim every _, line in entry.lines {
+    if lent_slot(line) is some(slot) { result.has(slot) }
+  }
+
+  entry.lines.values().filter_map(line => lent_slot(line))
+}
+
+pub spec fn reachable_slots(ordo: Ordo, start: Place) -> [Slot] {
+  claim every place: Place {
+    if line_at(ordo, place) is some(line) and lent_slot(line) is some(slot) { result.has(slot) }
+  }
+
+  [start.slot] + ordo.entries.values().flat_map(entry => borrowed_slots(entry))
+}
+
+pub spec fn all_places(names: [Text], slots: [Slot]) -> [Place] {
+  claim every place: Place {
+    if names.has(place.entry) and slots.has(place.slot) { result.has(place) }
+  }
+
+  names.flat_map(name => slots.map(slot => Place { entry: name, slot }))
+}
+
+spec fn all_visits(names: [Text], places: [Place]) -> [Visit] {
+  claim every visit: Visit {
+    if names.has(visit.same_day) and places.has(visit.place) { result.has(visit) }
+  }
+
+  names.flat_map(name => places.map(place => Visit { place, same_day: name }))
 }
 
 // What one place says: where to look next, or how a chain ends there.
@@ -96,13 +138,35 @@ pub fn follow(ordo: Ordo, start: Place) -> Trail {
     if own_text(ordo, visit.place) is some(wording) { result.end == :found(wording) }
   }
 
+  // A chain stops the first time that it closes a circle.
+  claim every size in 0..result.visits.size { not is_circular(ordo, result.visits[..size]) }
+
   // No circle of references can hang the program.
   claim terminates
 
   // `earlier` has the visits up to the last nameless line, and `recent` has the places since.
   var visits = List<Visit>(), earlier = Set<Visit>(), recent = Set<Place>(), visit = Visit.at(start)
   var recent_from = 0
+  spec slots = reachable_slots(ordo, start)
+  spec reachable = all_visits(ordo.entries.keys(), all_places(ordo.entries.keys(), slots))
   loop {
+    invariant slots.has(visit.place.slot)
+    invariant visit.same_day == visit.place.entry or ordo.entries.has(visit.same_day)
+    invariant is_chain(ordo, start, visits + [visit])
+    invariant 0 <= recent_from <= visits.size
+    invariant every other: Visit { earlier.has(other) == visits[..recent_from].has(other) }
+    invariant every place: Place {
+      recent.has(place) == any i in recent_from..visits.size { visits[i].place == place }
+    }
+
+    invariant every i in recent_from..visits.size {
+      line_at(ordo, visits[i].place) is not some(:nameless(_))
+    }
+
+    invariant recent_from == 0 or line_at(ordo, visits[recent_from - 1].place) is some(:nameless(_))
+    invariant every size in 0..=visits.size { not is_circular(ordo, visits[..size]) }
+    decreases reachable.count(other => not visits.has(other))
+
     visits.push(visit)
     if recent.has(visit.place) or earlier.has(visit) { return Trail { visits, end: :circular } }
     recent.add(visit.place)
