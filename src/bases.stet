@@ -121,8 +121,6 @@ proof fn line_ahead(ordo: Ordo, known: Map<Place, Inherited?>, from: Visit, near
   claim comes_to(ordo, from, nearest)
   decreases nearest.links
 
-  prove is_settled(ordo, known, from.place)
-
   if source_at(ordo, from.place) is :base(place) and known[place] is some(lent) {
     line_ahead(ordo, known, Visit { ..from, place }, lent)
   }
@@ -132,8 +130,6 @@ proof fn no_text_ahead(ordo: Ordo, known: Map<Place, Inherited?>, from: Visit, l
   require every place, _ in known { is_settled(ordo, known, place) }
   require known.has(from.place), known[from.place] is none
   claim text_after(ordo, from, links) is none
-
-  prove is_settled(ordo, known, from.place)
 
   if links > 0 and source_at(ordo, from.place) is :base(place) {
     no_text_ahead(ordo, known, Visit { ..from, place }, links - 1)

@@ -41,25 +41,15 @@ pub fn Finder.find(edit self, start: Place) -> Found? {
     answer_fits_trail(@ordo, start, result, follow(@ordo, start))
   }
 
-  claim if references.own_text(@ordo, start) is some(own) { result?.wording == own } by {
-    if references.own_text(@ordo, start) is not none {
-      walks.one_text(@ordo, Visit.at(start), 0, result?.links else 0)
-    }
-  }
+  claim if references.own_text(@ordo, start) is some(own) { result?.wording == own }
 
-  claim if result is some(text) { has_text(@ordo, start, text.wording) } by {
-    prove if result is some(text) {
-      text_after(@ordo, Visit.at(start), Distance { links: text.links }.links) == text.wording
-    }
-  }
+  claim if result is some(text) { has_text(@ordo, start, text.wording) }
 
   claim terminates
 
   var passed = Map<Place, Int>()
   found = search(@ordo, edit @inherited, @known, edit passed, start)
   for place, links in passed {
-    invariant every other, answer in @known { is_answer(@ordo, other, answer) }
-
     rest = shifted(found, -links)
     proof answers_alike(@ordo, start, place, links, found, rest)
     @known[place] = rest
@@ -96,13 +86,11 @@ fn search(
   spec slots = references.reachable_slots(ordo, start)
   spec reachable = references.all_places(ordo.entries.keys(), slots)
   loop {
-    invariant every other, _ in inherited { is_settled(ordo, inherited, other) }
     invariant leads_to(ordo, start, place, links)
     invariant every other, before in passed {
       before <= links and leads_to(ordo, start, other, before)
     }
 
-    invariant slots.has(place.slot)
     decreases (reachable.count(other => not passed.has(other)), Int(ordo.entries.has(place.entry)))
 
     nearest = bases.inherit(ordo, edit inherited, place)
@@ -159,9 +147,5 @@ proof fn answer_fits_trail(ordo: Ordo, start: Place, found: Found?, trail: Trail
   walks.trail_is_true(ordo, start, trail)
   if found is some(text) {
     walks.one_text(ordo, Visit.at(start), text.links, trail.visits.size - 1)
-  }
-
-  if trail.end is :found(_) {
-    walks.one_text(ordo, Visit.at(start), trail.visits.size - 1, 0)
   }
 }

@@ -49,8 +49,6 @@ pub proof fn walks_add(ordo: Ordo, from: Visit, first: Int, second: Int) {
 pub proof fn text_is_last(ordo: Ordo, from: Visit, links: Int, more: Int) {
   require 0 <= links < more, text_after(ordo, from, links) is not none
   claim walk(ordo, from, more) is none
-
-  walks_add(ordo, from, links, more - links)
 }
 
 // A chain that has a text isn't broken, and has no other.
@@ -58,8 +56,6 @@ pub proof fn one_text(ordo: Ordo, from: Visit, links: Int, other: Int) {
   require links >= 0, other >= 0, text_after(ordo, from, links) is not none
   claim not is_broken(ordo, from)
   claim other == links or text_after(ordo, from, other) is none
-
-  prove text_after(ordo, from, Distance { links }.links) is not none
 
   if other > links { text_is_last(ordo, from, links, other) }
   if other < links and text_after(ordo, from, other) is not none {
@@ -76,7 +72,6 @@ pub proof fn broken_alike(ordo: Ordo, from: Visit, to: Visit, links: Int) {
     if is_broken(ordo, from) { text_after(ordo, to, far.links) is none }
   } by {
     walks_add(ordo, from, links, max(far.links, 0))
-    prove text_after(ordo, from, Distance { links: links + max(far.links, 0) }.links) is none
   }
 
   prove every far: Distance {
@@ -85,7 +80,6 @@ pub proof fn broken_alike(ordo: Ordo, from: Visit, to: Visit, links: Int) {
     spec at = max(far.links, 0)
     if at >= links {
       walks_add(ordo, from, links, at - links)
-      prove text_after(ordo, to, Distance { links: at - links }.links) is none
     } else if text_after(ordo, from, at) is not none {
       text_is_last(ordo, from, at, links)
     }
@@ -156,7 +150,6 @@ pub proof fn trail_is_true(ordo: Ordo, start: Place, trail: Trail) {
       }
     }
   } else if trail.end is not :found(_) {
-    prove is_broken(ordo, visits[last])
     broken_alike(ordo, from, visits[last], last)
   }
 }
@@ -181,8 +174,6 @@ pub proof fn nameless_line_repeats(ordo: Ordo, start: Place, at: Int, slot: Slot
   if trail.end is :found(_) {
     one_text(ordo, trail.visits[0], trail.visits.size - 1, at + lent.visits.size)
   }
-
-  if lent.end is :found(_) { one_text(ordo, lent.visits[0], lent.visits.size - 1, 0) }
 }
 
 proof fn chain_is_walk(ordo: Ordo, start: Place, visits: [Visit], at: Int) {
