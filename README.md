@@ -78,8 +78,11 @@ These hold for any entries that Python hands over, and for a card or a report be
 - A card lists every part of the service, exactly in the abbey's order.
 - A day's own text always overrides a borrowed one. Any other part gets the first text along the
   chain of references that the monks wrote.
-- Following a chain always ends, and a reference that it calls circular or missing really is. A
-  service is refused a card exactly when one of its parts has such a reference, and the refusal has
+- A part that a day takes from the same day has just the text that the day's own card gives for the
+  part that it points to. If either has none, so has the other.
+- Following a chain always ends. A reference that it calls missing really is, and a chain that it
+  calls circular really would go on forever, and is cut where it first closes a circle.
+- A service is refused a card exactly when one of its parts has such a chain, and the refusal has
   the chain of each such part, and no other.
 - A card never uses more ribbons than the book has. That no two have the same name is only tested.
 - Each page turn and each ribbon brings the guest to the right page. A ribbon is only moved to a
@@ -88,19 +91,24 @@ These hold for any entries that Python hands over, and for a card or a report be
 - A guest is only sent to a ribbon for a page that's more than one leaf away, and only has to find
   such a page by number if no ribbon lies there. That the ribbons were well placed is only tested.
 - `check` finds every broken chain, for each part of each day's services and each line of a common.
-  It finds nothing in a file that has no broken chain and no bad base. Telling whether a base is
-  bad is only tested.
-- `check` and `compare` remember where each chain led, so as not to follow it again. What they
-  remember is always what a card would get.
+  It leaves a common's nameless line to the days, unless it points to a part that's never listed. It
+  finds nothing in a file where none of those chains is broken and no base is bad. Telling whether a
+  base is bad is only tested.
+- `card`, `check` and `compare` remember where each chain led, so as not to follow it again. They
+  always get the text that `trace` gets by following it link by link, or none if it's broken.
 
 The proofs don't rule out a crash. Arithmetic and indexes are checked at run time, and so are the
 page ranges that Python hands over. The planner's memory grows with the square of a service's parts,
-from 16 MB for 500 parts to over 1 GB for 5,000.
+from 16 MB for 500 parts to over 1 GB for 5,000. `trace`, and the report of a broken chain, list
+every link, and with nameless lines a chain can pass the same bases for each day. If 1,100 days each
+have the day before as their base, and repeat its Vespers, `trace` takes 200 MB. For 3,000 it takes
+1.5 GB.
 
 ## What's only tested
 - All of the Python, including reading the shorthand, and the command around the proved parts. Drawn
   files go from their text to what `card`, `trace` and `check` print, which is compared with a
-  model. They have two services, commons, titles, repeated parts and borrowing across services.
+  model. They have two services, commons, titles, repeated parts, borrowing across services and
+  nameless lines.
 - The printed words, by a simulated guest who obeys each sentence as they come to it, and the
   messages about bad references.
 - That the printed card leaves the fewest pages to find by number, then has the fewest moves, then
@@ -109,3 +117,4 @@ from 16 MB for 500 parts to over 1 GB for 5,000.
 - That simple days read as they did with the old reader, and that `compare` would report a
   difference in any service of any day, which is tried with an old reader that's made to be wrong.
 - That long chains are quick. Each command is timed on 50,000 days that borrow from the day before.
+  `card`, `check` and `compare` are also timed on a chain of over a billion references among them.

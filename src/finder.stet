@@ -3,7 +3,7 @@
 import ./bases { Inherited, is_settled }
 import ./references { Trail, Visit, follow }
 import ./shorthand { Ordo, Place, Wording }
-import ./walks { Distance, has_text, is_broken, text_after, walk }
+import ./walks { has_text, is_broken, text_after, walk }
 
 // A place's text, and how many references away it is.
 pub data Found { wording: Wording, links: Int } where links >= 0
@@ -41,8 +41,8 @@ pub fn Finder.find(edit self, start: Place) -> Found? {
     answer_fits_trail(@ordo, start, result, follow(@ordo, start))
   }
 
+  // These hold even of a chain that's too long for `follow` to list.
   claim if references.own_text(@ordo, start) is some(own) { result?.wording == own }
-
   claim if result is some(text) { has_text(@ordo, start, text.wording) }
 
   claim terminates
