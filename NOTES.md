@@ -1,7 +1,10 @@
 # Notes
 
 ## Open questions
-None.
+1. May an eve take the evening of a date that has no lines of its own, but is won by a moved feast?
+   For now, only if it outranks that feast. Otherwise one moved feast could displace a higher one.
+2. Is it a clash if the tied lines all name the same day? For now it is, as in `clash of feria,
+   feria`, since they may differ in their eves.
 
 ## Rules that must always hold
 1. My card lists every part of the service, exactly in the abbey's order.
@@ -15,6 +18,9 @@ None.
 8. Every chain ends, and one that's called circular or missing really is. `card`, `trace`, `check`
    and `compare` agree about it.
 9. Long chains are quick.
+10. A date gets the same days and cards whatever range I ask for, and no day is ever guessed.
+11. A moved feast is kept once at most, never early, and never displaces an equal or higher rank.
+12. A year's cards take only seconds.
 
 ## Other rules
 - Even pages are on the left, and two facing pages share a ribbon.
@@ -49,3 +55,14 @@ None.
 - A day is simple if each of its texts is at most one reference away. `compare` expects the old
   reader to match on every such text, on any day, and to have no answer for the others.
 - The old reader takes a nameless line as naming the entry where it's written.
+- A single date lies in the years 2000 to 2199, in the file as well as on the command line.
+- `evening:` has to name a service, and an `eve` with no `evening:` above it makes the file unusable.
+- A line of the calendar may come anywhere, and doesn't end the entry that it's written under.
+- The lines in a clash aren't outranked, so they don't wait, even if they move. Those below them do.
+  If a waiting line outranks a tie, there's no clash, and the tied lines are dropped or wait.
+- A line that crosses New Year belongs to the year where it lands, so it may come twice in a year, or
+  not at all. Each time that it's outranked, it waits until that year ends.
+- Taking an evening isn't winning a date, so it doesn't stop a line of the eve's day from waiting.
+- A missing day moves, and has its eve, like any other. `check` prints its WHEN as it was written.
+- `calendar` doesn't look at references. `cards` reports a bad one as `card` does, after the date
+  and the service. It still prints an eve's cards on a date that has no day, or a clash.
