@@ -5,10 +5,13 @@ README.md describes the shorthand. This module stands alone, and needs only the 
 import re
 import unicodedata
 from dataclasses import dataclass, field
+from datetime import date
 from typing import NamedTuple
 
 # The command keeps a page number in a signed 64-bit integer.
 LAST_PAGE = 2**63 - 1
+
+WEEKDAYS = ["monday", "tuesday", "wednesday", "thursday", "friday", "saturday", "sunday"]
 
 NAME = r"\w[\w-]*"
 RIBBONS = re.compile(r"ribbons\s*:(.*)")
@@ -18,6 +21,11 @@ PART = re.compile(rf"({NAME})\.({NAME})(?![\w-])\s*(.*)")
 PAGES = re.compile(r"([0-9]+)(?:-([0-9]+))?(?:\s*:(.*))?")
 REFERENCE = re.compile(rf"<\s*({NAME})(?:\s+({NAME})\.({NAME}))?")
 NAMELESS = re.compile(rf"<\s*({NAME})\.({NAME})")
+EVENING = re.compile(r"evening\s*:(.*)")
+ON = re.compile(r"on\s+([^\s:]+)\s*:\s*(.*)")
+TERMS = re.compile(rf"({NAME})(?:\s+rank\s+([0-9]+))?(\s+moves)?(?:\s+eve\s+({NAME}))?")
+DATE = re.compile(r"(?:([0-9]{4})-)?([0-9]{2})-([0-9]{2})")
+MOVABLE = re.compile(r"(easter|advent)(?:([+-])([0-9]+))?")
 
 
 class ShorthandError(Exception):
@@ -64,6 +72,39 @@ class Entry:
     lines: dict[Slot, Printed | Omitted | Reference] = field(default_factory=dict)
 
 
+@dataclass(frozen=True)
+class Weekly:
+    """`weekday` is from 1 for Monday to 7 for Sunday."""
+
+    weekday: int
+
+
+@dataclass(frozen=True)
+class Yearly:
+    month: int
+    day: int
+
+
+@dataclass(frozen=True)
+class Movable:
+    """A date that's `offset` days after "easter" or "advent"."""
+
+    anchor: str
+    offset: int
+
+
+@dataclass(frozen=True)
+class Rule:
+    """A line of the calendar. Its days may be missing."""
+
+    when_text: str
+    when: Weekly | Yearly | date | Movable
+    day: str
+    rank: int = 0
+    moves: bool = False
+    eve: str | None = None
+
+
 class Store:
     """The entries as they were written. References may be missing or circular."""
 
@@ -71,6 +112,8 @@ class Store:
         self.ribbons = None
         self.services = {}
         self.entries = {}
+        self.evening = []
+        self.calendar = []
         self._open_entry = None
 
         for number, line in enumerate(source.removeprefix("\ufeff").split("\n"), start=1):
@@ -99,8 +142,12 @@ class Store:
             self._add_service(match[1], _names(match[2]))
         elif match := RIBBONS.fullmatch(line):
             self._set_ribbons(_names(match[1]))
+        elif match := EVENING.fullmatch(line):
+            self._set_evening(_names(match[1]))
+        elif match := ON.fullmatch(line):
+            self._add_rule(_rule(match[1], match[2]))
         else:
-            raise ShorthandError("expected ribbons, a service, a day, a common or SERVICE.PART")
+            raise ShorthandError("expected ribbons, a service, a day, a common, SERVICE.PART, evening or 'on WHEN: DAY'")
 
     def _set_ribbons(self, colors):
         if self.ribbons is not None:
@@ -134,6 +181,21 @@ class Store:
             raise ShorthandError(f"this entry already has {slot.service}.{slot.part}")
         self._open_entry.lines[slot] = _line(slot, text)
 
+    def _set_evening(self, services):
+        if self.evening:
+            raise ShorthandError("the evening is listed twice")
+        if not services:
+            raise ShorthandError("the evening has no services")
+        for service in services:
+            if service not in self.services:
+                raise ShorthandError(f"no service named {service} is listed above")
+        self.evening = services
+
+    def _add_rule(self, rule):
+        if rule.eve is not None and not self.evening:
+            raise ShorthandError("an eve needs the evening's services above it, as in 'evening: vespers'")
+        self.calendar.append(rule)
+
     def read(self, day, service):
         """The old reader. Returns each part of the service with its text, in order.
 
@@ -165,13 +227,18 @@ def _title(text):
     return " ".join((text or "").split())
 
 
-def _page(digits):
-    digits = digits.lstrip("0")
-    if not digits:
-        raise ShorthandError("pages begin at 1")
-    if len(digits) > len(str(LAST_PAGE)) or int(digits) > LAST_PAGE:
-        raise ShorthandError("the page number is too large")
+def _number(digits, most, complaint):
+    digits = digits.lstrip("0") or "0"
+    if len(digits) > len(str(most)) or int(digits) > most:
+        raise ShorthandError(complaint)
     return int(digits)
+
+
+def _page(digits):
+    page = _number(digits, LAST_PAGE, "the page number is too large")
+    if page == 0:
+        raise ShorthandError("pages begin at 1")
+    return page
 
 
 def _line(slot, text):
@@ -187,3 +254,35 @@ def _line(slot, text):
             raise ShorthandError("the pages run backward")
         return Printed(first, last, _title(match[3]))
     raise ShorthandError("expected pages such as '12-15: Title', a reference such as '< sunday', or 'omit'")
+
+
+def _date(year, month, day):
+    try:
+        return date(year, month, day)
+    except ValueError:
+        raise ShorthandError("there's no such date") from None
+
+
+def _when(text):
+    if text in WEEKDAYS:
+        return Weekly(WEEKDAYS.index(text) + 1)
+    if match := MOVABLE.fullmatch(text):
+        days = _number(match[3] or "0", 365, f"a date is at most 365 days from {match[1]}")
+        return Movable(match[1], -days if match[2] == "-" else days)
+    if match := DATE.fullmatch(text):
+        if match[1] is None:
+            in_leap_year = _date(2000, int(match[2]), int(match[3]))
+            return Yearly(in_leap_year.month, in_leap_year.day)
+        if not 2000 <= int(match[1]) <= 2199:
+            raise ShorthandError("a date has to be in the years 2000 to 2199")
+        return _date(*map(int, match.groups()))
+    raise ShorthandError("expected a date such as 'monday', '03-25', '2027-09-14', 'easter-3' or 'advent+7'")
+
+
+def _rule(when_text, terms):
+    when = _when(when_text)
+    match = TERMS.fullmatch(terms)
+    if not match:
+        raise ShorthandError("expected a day, and then any of 'rank N', 'moves' and 'eve DAY', in that order")
+    rank = _number(match[2] or "0", 99, "a rank is 0 to 99")
+    return Rule(when_text, when, match[1], rank, match[3] is not None, match[4])

@@ -2,7 +2,7 @@
 from __future__ import annotations
 
 import ordo
-from stet import Entry, Line, Mistake, OldAnswer, Ordo, Pages, Place, Slot, Wording
+from stet import Entry, Line, Mistake, OldAnswer, Ordo, Pages, Place, Rule, Slot, When, Wording
 
 
 class Store:
@@ -18,7 +18,8 @@ class Store:
 
     def ordo(self) -> Ordo:
         entries = {name: _entry(entry) for name, entry in self._store.entries.items()}
-        return Ordo(self._store.ribbons, self._store.services, entries)
+        calendar = [_rule(rule) for rule in self._store.calendar]
+        return Ordo(self._store.ribbons, self._store.services, entries, self._store.evening, calendar)
 
     def old_read(self, day: str, service: str) -> list[OldAnswer]:
         answers = self._store.read(day, service)
@@ -41,3 +42,17 @@ def _wording(text):
     if isinstance(text, ordo.Omitted):
         return Wording.omitted
     return Wording.printed(Pages(text.first, text.last), text.title)
+
+
+def _rule(rule):
+    return Rule(rule.when_text, _when(rule.when), rule.day, rule.rank, rule.moves, rule.eve)
+
+
+def _when(when):
+    if isinstance(when, ordo.Weekly):
+        return When.weekly(when.weekday)
+    if isinstance(when, ordo.Yearly):
+        return When.yearly(when.month, when.day)
+    if isinstance(when, ordo.Movable):
+        return When.easter(when.offset) if when.anchor == "easter" else When.advent(when.offset)
+    return When.single(when)

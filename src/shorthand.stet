@@ -1,4 +1,5 @@
 // The abbey's entries, as python/ordo.py stores them. shorthand.py answers the port.
+import time { Date }
 
 pub type Page = Int where it >= 1
 pub data Pages { first: Page, last: Page } where first <= last
@@ -29,8 +30,30 @@ pub type Line = own(Wording) | borrowed(Place) | nameless(Slot)
 // line for. The title may be empty.
 pub data Entry { is_day: Bool, title: Text, base: Text?, lines: Map<Slot, Line> }
 
+// From 1 for Monday to 7 for Sunday.
+pub type Weekday = Int where 1 <= it <= 7
+pub type Offset = Int where -365 <= it <= 365
+pub type Rank = Int where 0 <= it <= 99
+
+pub type When =
+  | weekly(Weekday)
+  | yearly(month: time.Month, day: time.Day)
+  | single(Date)
+  | easter(Offset)
+  | advent(Offset)
+
+// A line of the calendar. `when_text` is its WHEN as the monks wrote it. Its days may be missing.
+pub data Rule { when_text: Text, when: When, day: Text, rank: Rank, moves: Bool, eve: Text? }
+
 // All that a shorthand file says. Each service has the names of its parts, in the abbey's order.
-pub data Ordo { ribbons: List<Text>, services: Map<Text, List<Text>>, entries: Map<Text, Entry> }
+// `evening` has the services that an eve takes, and `calendar` is in the file's order.
+pub data Ordo {
+  ribbons: List<Text>,
+  services: Map<Text, List<Text>>,
+  entries: Map<Text, Entry>,
+  evening: List<Text>,
+  calendar: List<Rule>,
+}
 
 pub data Mistake { line_number: Int?, message: Text }
 

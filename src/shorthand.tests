@@ -25,6 +25,34 @@ test "each kind of line crosses from Python" {
   expect ordo.days() == ["feast"]
 }
 
+test "each kind of calendar line crosses from Python" {
+  source = """
+    ribbons:
+    service vespers: hymn
+    evening: vespers
+    on 03-25: annunciation rank 7 moves eve annunciation-eve
+    on sunday: a
+    on 2027-09-14: a
+    on easter-365: a
+    on advent+365: a
+    """
+
+  ordo = Store.parse(source).ordo()
+  expect ordo.evening == ["vespers"]
+  expect ordo.calendar[0] == Rule {
+    when_text: "03-25",
+    when: :yearly(3, 25),
+    day: "annunciation",
+    rank: 7,
+    moves: true,
+    eve: "annunciation-eve",
+  }
+
+  single = When.single(Date { year: 2027, month: 9, day: 14 })
+  expect ordo.calendar[1..].map(rule => rule.when)
+    == [:weekly(7), single, :easter(-365), :advent(365)]
+}
+
 const valid = "ribbons: red\nservice a: b c\nday d < e: F\na.b 1-2: G\na.c < d a.b\ncommon e\na.c omit\na.b < a.c"
 
 // Any other exception in Python, or a value that doesn't fit its type, would be a panic.
@@ -33,4 +61,14 @@ test "damaged shorthand is either read or refused" (position: u8, inserted: Text
   source = "{valid[..at]}{inserted}{valid[min(at + Int(removed) % 4, valid.size)..]}"
   store = Store.parse(source) catch Mistake(_) { return }
   expect not store.ordo().services.is_empty()
+}
+
+const valid_calendar =
+  "evening: a\non 02-29: d rank 99 moves eve e\non 2199-12-31: d\non easter-365: d"
+
+test "a damaged calendar is either read or refused" (position: u8, inserted: Text, removed: u8) {
+  at = Int(position) % valid_calendar.size
+  rest = valid_calendar[min(at + Int(removed) % 4, valid_calendar.size)..]
+  store = Store.parse("{valid}\n{valid_calendar[..at]}{inserted}{rest}") catch Mistake(_) { return }
+  expect not store.ordo().calendar.is_empty()
 }

@@ -2,12 +2,13 @@
 """Tests the Python module by itself."""
 import sys
 import unittest
+from datetime import date
 from pathlib import Path
 
 sys.dont_write_bytecode = True
 sys.path.insert(0, str(Path(__file__).resolve().parent.parent / "python"))
 
-from ordo import Entry, Omitted, Printed, Reference, ShorthandError, Slot, Store
+from ordo import Entry, Movable, Omitted, Printed, Reference, Rule, ShorthandError, Slot, Store, Weekly, Yearly
 
 BOOK = "ribbons: red green\nservice lauds: psalms hymn\n"
 PSALMS, HYMN = Slot("lauds", "psalms"), Slot("lauds", "hymn")
@@ -43,6 +44,36 @@ class Storing(unittest.TestCase):
 
     def test_a_book_may_have_no_ribbons(self):
         self.assertEqual(Store("ribbons:\nservice lauds: hymn").ribbons, [])
+
+    def test_the_calendar_is_stored_in_order(self):
+        store = Store(BOOK + """
+            on monday: feria
+            evening: lauds
+            on monday : moves moves
+            on 02-29:a  rank 99  moves  eve b
+            on 2000-01-01: eve eve rank
+            on easter: a rank 007
+            on easter-365: a
+            on advent+07: a
+        """)
+        self.assertEqual(store.evening, ["lauds"])
+        self.assertEqual(store.calendar, [
+            Rule("monday", Weekly(1), "feria"),
+            Rule("monday", Weekly(1), "moves", moves=True),
+            Rule("02-29", Yearly(2, 29), "a", 99, True, "b"),
+            Rule("2000-01-01", date(2000, 1, 1), "eve", eve="rank"),
+            Rule("easter", Movable("easter", 0), "a", 7),
+            Rule("easter-365", Movable("easter", -365), "a"),
+            Rule("advent+07", Movable("advent", 7), "a"),
+        ])
+
+    def test_a_line_of_the_calendar_does_not_end_an_entry(self):
+        store = Store(BOOK + "day a\non monday: a\nlauds.hymn 7")
+        self.assertEqual(store.entries["a"].lines, {HYMN: Printed(7, 7)})
+
+    def test_the_words_of_the_calendar_are_still_names(self):
+        store = Store("ribbons:\nservice evening: on\nservice on: eve\nday on\nevening.on 1: A\non.eve 2: B")
+        self.assertEqual((len(store.entries["on"].lines), store.evening, store.calendar), (2, [], []))
 
     def assert_refused(self, source, line_number, words):
         with self.subTest(source[:100]):
@@ -83,6 +114,32 @@ class Storing(unittest.TestCase):
             ("# A comment\rlauds.hymn 2", "control character"),
         ]:
             self.assert_refused(BOOK + "day a\nlauds.psalms 1\n" + line, 5, words)
+
+    def test_a_mistake_in_the_evening_is_refused(self):
+        self.assert_refused(BOOK + "evening:", 3, "no services")
+        self.assert_refused(BOOK + "evening: lauds vespers\nservice vespers: hymn", 3, "no service named vespers")
+        self.assert_refused(BOOK + "evening: lauds\nevening: lauds", 4, "listed twice")
+        self.assert_refused(BOOK + "on monday: a eve b\nevening: lauds", 3, "an eve needs")
+        self.assert_refused(BOOK + "on monday: a eve b", 3, "an eve needs")
+
+    def test_a_mistake_in_the_calendar_is_refused(self):
+        for words, whens in [
+            ("expected ribbons", ["", "easter + 1"]),
+            ("expected a date", ["Monday", "mon", "monday+1", "3-25", "03-25+1", "27-03-25", "easter+", "easter+-1", "٠٣-٢٥"]),
+            ("no such date", ["02-30", "04-31", "13-01", "00-10", "01-00", "2027-02-29", "2100-02-29"]),
+            ("2000 to 2199", ["1999-12-31", "2200-01-01", "0000-01-01"]),
+            ("at most 365", ["easter+366", "advent-366", "easter+" + "9" * 5000]),
+        ]:
+            for when in whens:
+                self.assert_refused(BOOK + f"on {when}: a", 3, words)
+
+        for words, endings in [
+            ("expected a day", ["", "a b", "rank 9", "a rank", "a rank -1", "a rank9", "a eve", "a: Title"]),
+            ("in that order", ["a moves rank 1", "a eve b moves", "a moves moves", "a rank 1 rank 1", "a rank 1moves"]),
+            ("0 to 99", ["a rank 100", "a rank " + "9" * 5000]),
+        ]:
+            for terms in endings:
+                self.assert_refused(BOOK + f"evening: lauds\non monday: {terms}", 4, words)
 
 
 class Reading(unittest.TestCase):
