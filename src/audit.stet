@@ -1,7 +1,7 @@
 // Finds every bad reference in a file, even one that no day's card depends on yet.
 import ./finder { Finder }
 import ./references { End, follow }
-import ./shorthand { Line, Ordo, Place, Slot }
+import ./shorthand { Line, Ordo, Place, Rule, Slot }
 
 // The report for each entry whose base doesn't exist, or leads back to the entry.
 fn base_faults(ordo: Ordo) -> Map<Text, Text> {
@@ -81,16 +81,30 @@ fn chain_faults(edit texts: Finder, places: [Place]) -> List<Text> {
   found
 }
 
+fn missing_days(ordo: Ordo) -> List<Text> {
+  var found = List<Text>()
+  for rule in ordo.calendar {
+    if not ordo.has_day(rule.day) { found.push(missing_day_text(rule, rule.day)) }
+    if rule.eve is some(eve) and not ordo.has_day(eve) { found.push(missing_day_text(rule, eve)) }
+  }
+
+  found
+}
+
+fn missing_day_text(rule: Rule, day: Str) -> Text { "on {rule.when_text}: missing day {day}" }
+
 pub fn faults(ordo: Ordo) -> List<Text> {
   // No broken chain is missed, in any service of any entry.
   claim every place: Place {
     if needs_text(ordo, place) { is_covered(ordo, place, result) }
   }
 
-  // There are no false alarms: a file passes unless a base or a chain is bad.
-  spec is_sound = base_faults(ordo).is_empty() and every place: Place {
-    if needs_text(ordo, place) { follow(ordo, place).end is :found(_) }
-  }
+  // There are no false alarms: a file passes unless a base or a chain is bad, or a day is missing.
+  spec is_sound = base_faults(ordo).is_empty()
+    and missing_days(ordo).is_empty()
+    and every place: Place {
+      if needs_text(ordo, place) { follow(ordo, place).end is :found(_) }
+    }
 
   claim if is_sound { result.is_empty() }
 
@@ -105,5 +119,5 @@ pub fn faults(ordo: Ordo) -> List<Text> {
     found.append(chain_faults(edit texts, places_to_check(ordo, name)))
   }
 
-  found
+  found + missing_days(ordo)
 }

@@ -47,6 +47,15 @@ test "a bad base is blamed on the entries that have to be mended" {
     == ["b: circular reference: b < c < b", "c: circular reference: c < b < c"]
 }
 
+test "each missing day is reported, with its WHEN as it was written" {
+  expect faults_in("evening: lauds\non easter+0: b eve b\non monday: a\ncommon a")
+    == ["on easter+0: missing day b", "on easter+0: missing day b", "on monday: missing day a"]
+}
+
+test "a clash isn't a fault of the file" {
+  expect faults_in("on monday: a\non monday: a\nday a\nlauds.psalm 1\nlauds.antiphon 2") == []
+}
+
 test "the faults are just those of the model, in every entry and service" (drawn: Sample) {
   for sample in [drawn, drawn.mended(), drawn.crowded()] {
     expect faults(Store.parse(sample.source()).ordo()) == sample.faults()

@@ -428,6 +428,45 @@ test "check blames a common for a misspelled part, and a day for one that it lac
   expect_run(two_collects + entries, "check ordo", CommandResult { exit_code: 1, stdout })
 }
 
+const ordinary_time = """
+  ribbons: red
+  service lauds: collect
+  service vespers: collect
+  evening: vespers
+  common ordinary
+    lauds.collect 20
+    vespers.collect < lauds.collect
+  """
+
+// A file with these lines of the calendar, and a plain day for each of the names.
+fn with_days(calendar: Str, names: Str) -> Text {
+  "{ordinary_time}\n{calendar}\n{names.words().map(name => "day {name} < ordinary\n").join("")}"
+}
+
+const faulty_august = """
+  on tuesday: feria
+  on 08-14: st-maximilian rank 2
+  on 08-15: assumption rank 8 eve assumption-eve
+  on 2027-08-15: dedication rank 8
+  on 08-17: st-hyacint rank 2
+  on 08-18: ordinary rank 3 eve st-helen-eve
+  """
+
+const august_days = "feria st-maximilian assumption assumption-eve dedication st-hyacinth"
+
+test "check reports the calendar's missing days after the bad references" with scenarios {
+  stdout = """
+    st-helen vespers.collect: missing entry: st-helen < monks
+    on 08-17: missing day st-hyacint
+    on 08-18: missing day ordinary
+    on 08-18: missing day st-helen-eve
+
+    """
+
+  source = with_days(faulty_august, "{august_days} st-helen") + "vespers.collect < monks"
+  expect_run(source, "check ordo", CommandResult { exit_code: 1, stdout })
+}
+
 // The rest goes from a drawn file's text to what the command prints, and compares that with the
 // model.
 

@@ -75,6 +75,8 @@ pub fn Ordo.days(self) -> List<Text> {
   @entries.filter_map((name, entry) => if entry.is_day { name } else { none })
 }
 
+pub fn Ordo.has_day(self, name: Str) -> Bool { @entries.get(name) is some(entry) and entry.is_day }
+
 // Where to begin looking for each part of a day's service, in the abbey's order.
 pub fn Ordo.places(self, day: Str, service: Str) -> List<Place> {
   require @services.has(service)
