@@ -4,8 +4,10 @@
 import cli
 import io
 import system
+import time { Date }
 import unicode
 import ./audit
+import ./calendar
 import ./card
 import ./comparison
 import ./printing
@@ -14,13 +16,16 @@ import ./shorthand { Ordo, Store }
 
 // Tells an abbey's guests where to put their ribbons.
 type Command =
-  | card(file: cli.File, day: Text, service: Text)   // print a guest's card
-  | days(file: cli.File)                             // list the days
+  | card(file: cli.File, day: Text, service: Text)  // print a guest's card
+  | days(file: cli.File)  // list the days
   | trace(file: cli.File, day: Text, service: Text)  // show where each part comes from
-  | check(file: cli.File)                            // report every circular or missing reference
-  | compare(file: cli.File)                          // compare the new reader with the old one
+  | check(file: cli.File)  // report every circular or missing reference
+  | compare(file: cli.File)  // compare the new reader with the old one
+  | calendar(file: cli.File, from: Single, to: Single)  // list the day that's kept on each date
 
 Command is cli.Cli
+
+type Single = Date where 2000 <= it.year <= 2199, "has to be in the years 2000 to 2199"
 
 // The command line or the file can't be used.
 type BadInput { message: Text }
@@ -46,6 +51,15 @@ fn load_for(file: cli.File, day: Str, service: Str) -> Ordo {
   }
 
   ordo
+}
+
+// Loads a file for the dates from `from` to `to`.
+fn load_between(file: cli.File, from: Date, to: Date) -> Ordo {
+  if to < from {
+    fail BadInput { message: "the dates run backward, from {from} to {to}" }
+  }
+
+  load(file).ordo()
 }
 
 // What a command prints, and whether it found something wrong.
@@ -84,6 +98,14 @@ fn compare_readers(store: Store) -> Report {
   Report { text: found.text(), has_faults: not found.differences.is_empty() }
 }
 
+fn list_dates(ordo: Ordo, from: Date, to: Date) -> Report {
+  dates = calendar.between(ordo, from, to)
+  Report {
+    text: dates.map(kept => "{kept.text()}\n").join(""),
+    has_faults: dates.any(kept => kept.has_fault()),
+  }
+}
+
 fn run(command: Command) -> Report {
   match command {
     :card(file, day, service) => print_card(load_for(file, day, service), day, service)
@@ -91,6 +113,7 @@ fn run(command: Command) -> Report {
     :trace(file, day, service) => trace_service(load_for(file, day, service), day, service)
     :check(file) => check_references(load(file).ordo())
     :compare(file) => compare_readers(load(file))
+    :calendar(file, from, to) => list_dates(load_between(file, from, to), from, to)
   }
 }
 

@@ -467,6 +467,47 @@ test "check reports the calendar's missing days after the bad references" with s
   expect_run(source, "check ordo", CommandResult { exit_code: 1, stdout })
 }
 
+test "calendar gives each date to its highest rank, or says why it has no day" with scenarios {
+  stdout = """
+    2027-08-14 Sat st-maximilian
+    2027-08-15 Sun clash of assumption, dedication
+    2027-08-16 Mon no day
+    2027-08-17 Tue missing day st-hyacint
+    2027-08-18 Wed missing day ordinary
+
+    """
+
+  source = with_days(faulty_august, august_days)
+  expect_run(source, "calendar ordo 2027-08-14 2027-08-18", CommandResult { exit_code: 1, stdout })
+
+  stdout_later = "2027-08-24 Tue feria\n"
+  expect_run(source, "calendar ordo 2027-08-24 2027-08-24", CommandResult { stdout: stdout_later })
+}
+
+test "an impossible date makes the file unusable" with scenarios {
+  expect_run(
+    "{two_collects}evening: vespers\non 02-30: feria\nday feria",
+    "calendar ordo 2027-02-01 2027-02-02",
+    refused("ordo:5: there's no such date"),
+  )
+}
+
+test "a bad or backward range is refused" with scenarios {
+  with_lines("", () => {
+    expect run_command("calendar ordo 2027-01-02 2027-01-01")
+      == refused("the dates run backward, from 2027-01-02 to 2027-01-01")
+
+    for date in [
+      "1999-12-31", "2200-01-01", "2027-02-29", "2027-1-1", "03-25", "easter", "20270101",
+    ] {
+      for range in ["{date} 2199-12-31", "2000-01-01 {date}"] {
+        printed = run_command("calendar ordo {range}")
+        expect printed.exit_code == 2 and printed.stdout == ""
+      }
+    }
+  })
+}
+
 // The rest goes from a drawn file's text to what the command prints, and compares that with the
 // model.
 

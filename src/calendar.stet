@@ -1,0 +1,57 @@
+// Says which day is kept on each date.
+import time { Date }
+import zone
+import ./dates
+import ./precedence { Outcome }
+import ./shorthand { Ordo }
+
+// The day that's kept, or why none can be.
+pub type Choice = day(Text) | no_day | missing(Text) | clash(List<Text>)
+
+pub Choice is Shown {
+  fn text(self) -> Text {
+    match self {
+      :day(name) => name
+      :no_day => "no day"
+      :missing(name) => "missing day {name}"
+      :clash(names) => "clash of {names.join(", ")}"
+    }
+  }
+}
+
+pub data Kept { date: Date, day: Choice }
+
+pub fn Kept.has_fault(self) -> Bool { @day is not :day(_) }
+
+// The date's line in `calendar`.
+pub fn Kept.text(self) -> Text { "{@date} {zone.format("%a", @date.start_of_day())} {@day}" }
+
+fn named(ordo: Ordo, name: Str) -> Choice {
+  if ordo.has_day(name) { :day(name) } else { :missing(name) }
+}
+
+fn day_of(ordo: Ordo, outcome: Outcome) -> Choice {
+  match outcome {
+    :no_lines => :no_day
+    :won(line) => named(ordo, ordo.calendar[line].day)
+    :clash(lines) => :clash(lines.map(line => ordo.calendar[line].day))
+  }
+}
+
+fn whole_year(ordo: Ordo, year: Int) -> List<Kept> {
+  outcomes = precedence.decide(ordo.calendar, dates.own_lines(ordo.calendar, year))
+  first = dates.new_year(year).day_number()
+  List.filled_by(outcomes.size, at => {
+    Kept { date: Date.from_day_number(first + at), day: day_of(ordo, outcomes[at]) }
+  })
+}
+
+// Both ends are included. Each year is worked out whole, so that the range can't affect a date.
+pub fn between(ordo: Ordo, from: Date, to: Date) -> List<Kept> {
+  var found = List<Kept>()
+  for year in from.year..=to.year {
+    found.append(whole_year(ordo, year).filter(kept => from <= kept.date <= to))
+  }
+
+  found
+}
