@@ -19,12 +19,16 @@ pub Choice is Shown {
   }
 }
 
-pub data Kept { date: Date, day: Choice }
+pub data Kept { date: Date, day: Choice, moved_from: Date? }
 
 pub fn Kept.has_fault(self) -> Bool { @day is not :day(_) }
 
 // The date's line in `calendar`.
-pub fn Kept.text(self) -> Text { "{@date} {zone.format("%a", @date.start_of_day())} {@day}" }
+pub fn Kept.text(self) -> Text {
+  var text = "{@date} {zone.format("%a", @date.start_of_day())} {@day}"
+  if @moved_from is some(date) { text.add(", moved from {date}") }
+  text
+}
 
 fn named(ordo: Ordo, name: Str) -> Choice {
   if ordo.has_day(name) { :day(name) } else { :missing(name) }
@@ -33,16 +37,18 @@ fn named(ordo: Ordo, name: Str) -> Choice {
 fn day_of(ordo: Ordo, outcome: Outcome) -> Choice {
   match outcome {
     :no_lines => :no_day
-    :won(line) => named(ordo, ordo.calendar[line].day)
+    :won(line, _) => named(ordo, ordo.calendar[line].day)
     :clash(lines) => :clash(lines.map(line => ordo.calendar[line].day))
   }
 }
 
 fn whole_year(ordo: Ordo, year: Int) -> List<Kept> {
   outcomes = precedence.decide(ordo.calendar, dates.own_lines(ordo.calendar, year))
-  first = dates.new_year(year).day_number()
-  List.filled_by(outcomes.size, at => {
-    Kept { date: Date.from_day_number(first + at), day: day_of(ordo, outcomes[at]) }
+  year_dates = dates.all_in(year)
+  List.filled_by(year_dates.size, at => Kept {
+    date: year_dates[at],
+    day: day_of(ordo, outcomes[at]),
+    moved_from: if outcomes[at] is :won(_, some(first)) { year_dates[first] } else { none },
   })
 }
 

@@ -6,8 +6,7 @@ fn date_of(year: Int, month: Int, day: Int) -> Date {
   Date.of(year, month, day) else panic("the date exists")
 }
 
-// January 1.
-pub fn new_year(year: Int) -> Date { date_of(year, 1, 1) }
+pub fn all_in(year: Int) -> List<Date> { date_of(year, 1, 1).through(date_of(year, 12, 31)) }
 
 // Gregorian Easter, by the algorithm of Meeus, Jones and Butcher.
 fn easter(year: Int) -> Date {
@@ -34,7 +33,7 @@ fn candidates(when: When, year: Int) -> List<Date> {
   years = [year - 1, year, year + 1]
   match when {
     :weekly(weekday) => {
-      monday = new_year(year).monday()
+      monday = date_of(year, 1, 1).monday()
       List.filled_by(54, week => Date.from_day_number(monday.day_number() + 7 * week + weekday - 1))
     }
     :yearly(month, day) => if Date.of(year, month, day) is some(date) { [date] } else { [] }

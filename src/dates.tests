@@ -1,6 +1,6 @@
 fn dates_in(year: Int, when: When) -> List<Text> {
   own = own_lines([Rule { when_text: "", when, day: "a", rank: 0, moves: false, eve: none }], year)
-  dates = new_year(year).through(date_of(year, 12, 31))
+  dates = all_in(year)
   expect own.size == dates.size and own.all(lines => lines.size <= 1)
   dates.filter(date => own[date.day_of_year() - 1] == [0]).map(date => "{date}")
 }
@@ -32,7 +32,7 @@ test "Easter is on its published dates, even the early and late ones" {
 test "a weekday's line falls on just those weekdays" {
   weekday = each(1..=7)
   for year in 2000..2028 {
-    dates = new_year(year).through(date_of(year, 12, 31)).filter(date => date.weekday() == weekday)
+    dates = all_in(year).filter(date => date.weekday() == weekday)
     expect dates_in(year, :weekly(weekday)) == dates.map(date => "{date}")
   }
 }

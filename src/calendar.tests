@@ -1,0 +1,69 @@
+import ./shorthand { Store }
+
+// What `calendar` says of each date, after its weekday. The days are a, b, c, d and feria.
+fn kept_by(lines: Str, from: Str, to: Str) -> List<Text> {
+  days = "day a\nday b\nday c\nday d\nday feria"
+  ordo = Store.parse("ribbons:\nservice vespers: hymn\nevening: vespers\n{lines}\n{days}").ordo()
+  (some(first), some(last)) = (Date.parse(from), Date.parse(to)) else panic("they're dates")
+  between(ordo, first, last).map(kept => kept.text()["2027-01-01 Fri ".size..])
+}
+
+fn kept_in_march(lines: Str, count: Int) -> List<Text> {
+  kept_by(lines, "2027-03-01", "2027-03-{count.zero_pad(2)}")
+}
+
+test "an outranked line is dropped, unless it moves" {
+  expect kept_in_march("on 03-01: a rank 1\non 03-01: b", 2) == ["a", "no day"]
+  expect kept_in_march("on 03-01: a rank 1\non 03-01: b moves", 3)
+    == ["a", "b, moved from 2027-03-01", "no day"]
+}
+
+test "a waiting line passes an equal rank, and the lines that it outranks wait in turn" {
+  lines = "on 03-01: a rank 9\non 03-01: b rank 2 moves\non 03-02: c rank 2\non 03-03: d moves"
+  expect kept_in_march(lines, 4)
+    == ["a", "c", "b, moved from 2027-03-01", "d, moved from 2027-03-03"]
+}
+
+test "waiting lines go by rank, then date, then the file's order" {
+  lines = """
+    on 03-01: feria rank 9
+    on 03-02: feria rank 9
+    on 03-02: c rank 1 moves
+    on 03-02: b rank 1 moves
+    on 03-01: d rank 1 moves
+    on 03-02: a rank 2 moves
+    """
+
+  expect kept_in_march(lines, 6)[2..].map(text => text[..1]).join("") == "adcb"
+}
+
+test "a line stops waiting once its day wins by another line" {
+  expect kept_in_march("on 03-01: a rank 9\non 03-01: a moves", 2) == ["a", "no day"]
+  expect kept_in_march("on 03-01: b rank 9\non 03-01: a moves\non 03-02: a", 3)
+    == ["b", "a", "no day"]
+  expect kept_in_march("on 03-01: b rank 9\non 03-01: a moves\non 03-01: a moves", 3)
+    == ["b", "a, moved from 2027-03-01", "no day"]
+}
+
+test "the lines in a clash don't wait, but those below them do, even for a day in the clash" {
+  expect kept_in_march("on 03-01: b rank 1 moves\non 03-01: a rank 1 moves\non 03-01: a moves", 3)
+    == ["clash of b, a", "a, moved from 2027-03-01", "no day"]
+}
+
+test "a waiting line that outranks a tie leaves no clash" {
+  lines = "on 03-01: a rank 9\non 03-01: b rank 2 moves\non 03-02: c\non 03-02: d moves"
+  expect kept_in_march(lines, 3) == ["a", "b, moved from 2027-03-01", "d, moved from 2027-03-02"]
+}
+
+test "a missing day still competes, and moves" {
+  expect kept_in_march("on 03-01: x rank 9\non 03-01: y rank 1 moves\non 03-02: a", 2)
+    == ["missing day x", "missing day y, moved from 2027-03-01"]
+}
+
+test "a line waits from before the range, but not into the next year" {
+  expect kept_by(
+    "on 12-30: a rank 1\non 12-30: b moves\non 12-30: c moves",
+    "2027-12-31",
+    "2028-01-01",
+  ) == ["b, moved from 2027-12-30", "no day"]
+}
