@@ -1,8 +1,11 @@
 # Notes
 
 ## Open questions
-1. May an eve take the evening of a date that has no lines of its own, but is won by a moved feast?
-   For now, only if it outranks that feast. Otherwise one moved feast could displace a higher one.
+1. Should a moved feast get its eve? The ticket says that an eve follows a moved feast, but also that
+   it only takes the evening of a lower rank. A feast moves to the first date that it can win, so the
+   date before always has an equal or higher rank. For now the ranks decide, as in the ticket's cases,
+   and so a feast that moves has no eve that year. That holds even if the date before has no lines
+   of its own and was won by another moved feast, since rule 11 forbids displacing that one.
 2. Is it a clash if the tied lines all name the same day? For now it is, as in `clash of feria,
    feria`, since they may differ in their eves.
 

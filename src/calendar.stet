@@ -19,14 +19,18 @@ pub Choice is Shown {
   }
 }
 
-pub data Kept { date: Date, day: Choice, moved_from: Date? }
+// `evening` is none unless the next date takes this one's evening.
+pub data Kept { date: Date, day: Choice, moved_from: Date?, evening: Choice? }
 
-pub fn Kept.has_fault(self) -> Bool { @day is not :day(_) }
+pub fn Kept.has_fault(self) -> Bool {
+  @day is not :day(_) or (@evening is some(evening) and evening is not :day(_))
+}
 
 // The date's line in `calendar`.
 pub fn Kept.text(self) -> Text {
   var text = "{@date} {zone.format("%a", @date.start_of_day())} {@day}"
   if @moved_from is some(date) { text.add(", moved from {date}") }
+  if @evening is some(evening) { text.add("; evening: {evening}") }
   text
 }
 
@@ -42,13 +46,32 @@ fn day_of(ordo: Ordo, outcome: Outcome) -> Choice {
   }
 }
 
+// What takes today's evening, if anything does.
+fn evening_of(ordo: Ordo, today: Outcome, tomorrow: Outcome) -> Choice? {
+  rules = ordo.calendar
+  if today.rank(rules) is some(rank) and rank >= try tomorrow.rank(rules) { return none }
+  match tomorrow {
+    :no_lines => none
+    :won(line, _) => named(ordo, try rules[line].eve)
+    :clash(lines) => if lines.any(line => rules[line].eve is not none) {
+      day_of(ordo, tomorrow)
+    } else {
+      none
+    }
+  }
+}
+
 fn whole_year(ordo: Ordo, year: Int) -> List<Kept> {
-  outcomes = precedence.decide(ordo.calendar, dates.own_lines(ordo.calendar, year))
+  // The next January 1 may take the last evening.
+  rules = ordo.calendar
+  outcomes = precedence.decide(rules, dates.own_lines(rules, year))
+    + precedence.decide(rules, dates.own_lines(rules, year + 1)[..1])
   year_dates = dates.all_in(year)
   List.filled_by(year_dates.size, at => Kept {
     date: year_dates[at],
     day: day_of(ordo, outcomes[at]),
     moved_from: if outcomes[at] is :won(_, some(first)) { year_dates[first] } else { none },
+    evening: evening_of(ordo, outcomes[at], outcomes[at + 1]),
   })
 }
 

@@ -67,3 +67,36 @@ test "a line waits from before the range, but not into the next year" {
     "2028-01-01",
   ) == ["b, moved from 2027-12-30", "no day"]
 }
+
+test "an eve takes the evening of a lower rank, or of a date with no lines" {
+  expect kept_in_march("on 03-02: a eve b", 2) == ["no day; evening: b", "a"]
+  expect kept_in_march("on 03-01: c\non 03-02: a rank 1 eve b", 1) == ["c; evening: b"]
+  expect kept_in_march("on 03-01: c rank 1\non 03-02: a rank 1 eve b", 1) == ["c"]
+  expect kept_in_march("on 03-01: c\non 03-01: d\non 03-02: a rank 1 eve b", 1)
+    == ["clash of c, d; evening: b"]
+  expect kept_in_march("on 03-01: c\non 03-01: d\non 03-02: a eve b", 1) == ["clash of c, d"]
+}
+
+test "a moved feast leaves no eve behind, and takes no evening from the rank that held it up" {
+  lines = "on 03-02: c rank 9\non 03-02: a rank 5 moves eve b"
+  expect kept_in_march(lines, 3) == ["no day", "c", "a, moved from 2027-03-02"]
+  expect kept_in_march("{lines}\non 03-03: d rank 5", 4)
+    == ["no day", "c", "d", "a, moved from 2027-03-02"]
+}
+
+test "a moved feast keeps its evening from a lower rank, on a date with no lines of its own" {
+  lines = "on 03-01: c rank 9\non 03-01: d rank 5 moves"
+  expect kept_in_march("{lines}\non 03-03: a eve b", 3) == ["c", "d, moved from 2027-03-01", "a"]
+  expect kept_in_march("{lines}\non 03-01: a rank 4 moves eve b", 3)
+    == ["c", "d, moved from 2027-03-01", "a, moved from 2027-03-01"]
+}
+
+test "a clash only spreads to the evening if one of its lines would take it" {
+  expect kept_in_march("on 03-02: a\non 03-02: c eve b", 1) == ["no day; evening: clash of a, c"]
+  expect kept_in_march("on 03-01: d\non 03-02: a\non 03-02: c eve b", 1) == ["d"]
+  expect kept_in_march("on 03-02: a rank 1\non 03-02: c rank 1\non 03-02: d eve b", 1) == ["no day"]
+}
+
+test "the last date of all has its evening" {
+  expect kept_by("on 01-01: a eve b", "2199-12-31", "2199-12-31") == ["no day; evening: b"]
+}
