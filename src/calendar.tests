@@ -1,11 +1,15 @@
+import ./almanac { Almanac, Shift, shifted }
 import ./shorthand { Store }
 
-// What `calendar` says of each date, after its weekday. The days are a, b, c, d and feria.
+fn with_calendar(lines: Str) -> Ordo {
+  entries = "day a\nday b\nday c\nday d\nday feria\ncommon ordinary"
+  Store.parse("ribbons:\nservice vespers: hymn\nevening: vespers\n{lines}\n{entries}").ordo()
+}
+
+// What `calendar` says of each date, after its weekday.
 fn kept_by(lines: Str, from: Str, to: Str) -> List<Text> {
-  days = "day a\nday b\nday c\nday d\nday feria"
-  ordo = Store.parse("ribbons:\nservice vespers: hymn\nevening: vespers\n{lines}\n{days}").ordo()
   (some(first), some(last)) = (Date.parse(from), Date.parse(to)) else panic("they're dates")
-  between(ordo, first, last).map(kept => kept.text()["2027-01-01 Fri ".size..])
+  between(with_calendar(lines), first, last).map(kept => kept.text()["2027-01-01 Fri ".size..])
 }
 
 fn kept_in_march(lines: Str, count: Int) -> List<Text> {
@@ -99,4 +103,24 @@ test "a clash only spreads to the evening if one of its lines would take it" {
 
 test "the last date of all has its evening" {
   expect kept_by("on 01-01: a eve b", "2199-12-31", "2199-12-31") == ["no day; evening: b"]
+}
+
+test "a drawn calendar's dates are as the model says, in any range" (
+  drawn: Almanac,
+  one: Shift,
+  other: Shift,
+) {
+  for sample in [drawn, drawn.filled(), drawn.crowded()] {
+    ordo = with_calendar(sample.lines())
+    all = between(ordo, shifted(0), shifted(13))
+    expect all.map(kept => kept.date) == shifted(0).through(shifted(13))
+    for kept in all {
+      reading = sample.read_date(kept.date)
+      expect "{kept.day}" == reading.day and kept.moved_from == reading.moved_from
+      expect kept.evening.map(evening => "{evening}") == reading.evening
+    }
+
+    (from, to) = (min(one, other), max(one, other))
+    expect between(ordo, shifted(from), shifted(to)) == all[from..to + 1]
+  }
 }

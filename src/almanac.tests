@@ -1,0 +1,136 @@
+// Generates small calendars, whose lines crowd around New Year 2033, and has a model of what they
+// mean. The model shares no code with the program.
+import time { Date }
+
+// `ordinary` is a common, and `lost` is never written.
+type Name = a | b | c | d | ordinary | lost
+type Rank = Int where 0 <= it <= 3
+
+// Days from December 26, 2032.
+pub type Shift = Int where 0 <= it <= 13
+type Form = weekly | yearly | single | easter | advent
+
+data Draft { form: Form, shift: Shift, day: Name, rank: Rank, moves: Bool, eve: Name? }
+pub data Almanac { drafts: List<Draft> } where drafts.size <= 16
+
+const weekdays = ["monday", "tuesday", "wednesday", "thursday", "friday", "saturday", "sunday"]
+const easters = ["2031-04-13", "2032-03-28", "2033-04-17", "2034-04-09"]
+const advents = ["2031-11-30", "2032-11-28", "2033-11-27", "2034-12-03"]
+
+fn parsed(text: Str) -> Date { Date.parse(text) else panic("it's a date") }
+fn later(date: Date, days: Int) -> Date { date.plus_days(days) else panic("it's in range") }
+pub fn shifted(shift: Shift) -> Date { later(parsed("2032-12-26"), shift) }
+
+// The WHEN of a line in this form that falls on the date. There's one for each Easter and Advent.
+fn spellings(form: Form, date: Date) -> List<Text> {
+  match form {
+    :weekly => [weekdays[date.weekday() - 1]]
+    :yearly => ["{date}"[5..]]
+    :single => ["{date}"]
+    :easter => easters.map(text => "easter{signed(time.days_between(parsed(text), date))}")
+    :advent => advents.map(text => "advent{signed(time.days_between(parsed(text), date))}")
+  }
+}
+
+fn signed(days: Int) -> Text {
+  if days < 0 { "{days}" } else { "+{days}" }
+}
+
+fn Draft.when(self) -> Text {
+  all = spellings(@form, shifted(@shift))
+  match @form {
+    :easter => all[2]
+    :advent => all[1]
+    else => all[0]
+  }
+}
+
+pub fn Almanac.lines(self) -> Text {
+  var text = ""
+  for draft in @drafts {
+    text.add("on {draft.when()}: {draft.day} rank {draft.rank}")
+    if draft.moves { text.add(" moves") }
+    if draft.eve is some(eve) { text.add(" eve {eve}") }
+    text.add("\n")
+  }
+
+  text
+}
+
+// The lines that are highest on a date. There's one if it was won, and several in a clash.
+data Top { drafts: List<Draft>, rank: Int, moved_from: Date? }
+
+// Goes through the date's year, as far as the date.
+fn Almanac.top(self, last: Date) -> Top {
+  whens = @drafts.map(draft => draft.when())
+  var top = Top { drafts: [], rank: -1, moved_from: none }, waiting = List<(Draft, Date)>()
+  for date in parsed("{last.year}-01-01").through(last) {
+    names = Form.all.flat_map(form => spellings(form, date))
+    var own = List<Draft>()
+    for at, draft in @drafts {
+      if names.has(whens[at]) { own.push(draft) }
+    }
+
+    top = Top {
+      drafts: own.filter(draft => own.all(other => other.rank <= draft.rank)),
+      rank: -1,
+      moved_from: none,
+    }
+
+    for draft in top.drafts { top.rank = draft.rank }
+
+    // These are in order of date and then of the file, so only a higher rank overtakes.
+    for (draft, first) in waiting {
+      if draft.rank > top.rank {
+        top = Top { drafts: [draft], rank: draft.rank, moved_from: first }
+      }
+    }
+
+    for draft in own {
+      if draft.moves and draft.rank < top.rank { waiting.push((draft, date)) }
+    }
+
+    if top.drafts.size == 1 {
+      waiting = waiting.filter(pair => pair.0.day != top.drafts[0].day)
+    }
+  }
+
+  top
+}
+
+fn name_text(name: Name) -> Text {
+  if name is :ordinary | :lost { "missing day {name}" } else { "{name}" }
+}
+
+fn Top.text(self) -> Text {
+  if @drafts.is_empty() { return "no day" }
+  if @drafts.size == 1 { return name_text(@drafts[0].day) }
+  "clash of {@drafts.map(draft => draft.day.name).join(", ")}"
+}
+
+// `day` and `evening` are each a day's name, or what stands in its place.
+pub data Reading { day: Text, moved_from: Date?, evening: Text? }
+
+pub fn Almanac.read_date(self, date: Date) -> Reading {
+  today = @top(date)
+  tomorrow = @top(later(date, 1))
+  var reading = Reading { day: today.text(), moved_from: today.moved_from, evening: none }
+  for draft in tomorrow.drafts {
+    if draft.eve is some(eve) and today.rank < draft.rank {
+      reading.evening = if tomorrow.drafts.size == 1 { name_text(eve) } else { tomorrow.text() }
+    }
+  }
+
+  reading
+}
+
+// Most drawn calendars leave most dates empty. This gives each weekday a line of the lowest rank.
+pub fn Almanac.filled(self) -> Almanac {
+  plain = Draft { form: :weekly, shift: 0, day: :d, rank: 0, moves: false, eve: none }
+  Almanac { drafts: @drafts.first_items(9) + List.filled_by(7, shift => Draft { ..plain, shift }) }
+}
+
+// Few drawn lines compete. This puts them all on four dates, two on each side of New Year.
+pub fn Almanac.crowded(self) -> Almanac {
+  Almanac { drafts: @drafts.map(draft => Draft { ..draft, shift: [1, 2, 6, 7][draft.shift % 4] }) }
+}
