@@ -134,3 +134,9 @@ pub fn Almanac.filled(self) -> Almanac {
 pub fn Almanac.crowded(self) -> Almanac {
   Almanac { drafts: @drafts.map(draft => Draft { ..draft, shift: [1, 2, 6, 7][draft.shift % 4] }) }
 }
+
+// As in "Monday 5 April 2027".
+pub fn written_out(date: Date) -> Text {
+  weekday = weekdays[date.weekday() - 1]
+  "{weekday[..1].upper_ascii()}{weekday[1..]} {date.day} {time.month_names[date.month - 1]} {date.year}"
+}

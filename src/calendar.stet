@@ -26,6 +26,11 @@ pub fn Kept.has_fault(self) -> Bool {
   @day is not :day(_) or (@evening is some(evening) and evening is not :day(_))
 }
 
+// The day that has this service on the date.
+pub fn Kept.day_for(self, ordo: Ordo, service: Str) -> Choice {
+  if @evening is some(evening) and ordo.evening.has(service) { evening } else { @day }
+}
+
 // The date's line in `calendar`.
 pub fn Kept.text(self) -> Text {
   var text = "{@date} {zone.format("%a", @date.start_of_day())} {@day}"

@@ -7,6 +7,7 @@ import system
 import time { Date }
 import unicode
 import ./audit
+import ./booklet
 import ./calendar
 import ./card
 import ./comparison
@@ -22,6 +23,7 @@ type Command =
   | check(file: cli.File)  // report every circular or missing reference
   | compare(file: cli.File)  // compare the new reader with the old one
   | calendar(file: cli.File, from: Single, to: Single)  // list the day that's kept on each date
+  | cards(file: cli.File, from: Single, to: Single)  // print the cards for each date
 
 Command is cli.Cli
 
@@ -106,6 +108,27 @@ fn list_dates(ordo: Ordo, from: Date, to: Date) -> Report {
   }
 }
 
+// Prints each card as it goes, since two centuries' cards could fill the memory.
+fn print_cards(ordo: Ordo, from: Date, to: Date) -> Report {
+  var separator = "", has_faults = false
+  for kept in calendar.between(ordo, from, to) {
+    for service, _ in ordo.services {
+      match booklet.sheet(ordo, kept, service) {
+        :printed(text) => {
+          io.write_stdout(separator + text)
+          separator = "\u{c}\n"
+        }
+        :left_out(causes) => {
+          for cause in causes { _ = report_error(1, "{kept.date} {service}: {cause}") }
+          has_faults = true
+        }
+      }
+    }
+  }
+
+  Report { text: "", has_faults }
+}
+
 fn run(command: Command) -> Report {
   match command {
     :card(file, day, service) => print_card(load_for(file, day, service), day, service)
@@ -114,6 +137,7 @@ fn run(command: Command) -> Report {
     :check(file) => check_references(load(file).ordo())
     :compare(file) => compare_readers(load(file))
     :calendar(file, from, to) => list_dates(load_between(file, from, to), from, to)
+    :cards(file, from, to) => print_cards(load_between(file, from, to), from, to)
   }
 }
 
@@ -121,9 +145,13 @@ fn report_error(exit_code: u8, message: Str) -> u8 {
   io.report(exit_code, "ribbons: {system.unquoted_line(message)}")
 }
 
+fn report_lost_output(error: io.Error) -> u8 {
+  report_error(3, "the output is incomplete: {error}")
+}
+
 // Returns the exit code.
 fn print_report(report: Report) -> u8 {
-  io.write_stdout(report.text) catch e { return report_error(3, "the output is incomplete: {e}") }
+  io.write_stdout(report.text) catch e { return report_lost_output(e) }
   if report.has_faults { 1 } else { 0 }
 }
 
@@ -136,6 +164,7 @@ fn main() -> u8 {
   report = run(command) catch e {
     return match e {
       BadInput(input) => report_error(2, input.message)
+      io.Error(lost) => report_lost_output(lost)
       card.BadReferences(bad) => {
         for trail in bad.trails { _ = report_error(1, trail.fault_text()) }
         1

@@ -1,5 +1,6 @@
 // These tests run the real main, and the real Python, on a simulated machine.
 import server/scenarios { CommandResult, run_command, start_command, write_file }
+import ./almanac { Almanac, shifted, written_out }
 import ./effort { least_effort }
 import ./faulty_reader { FaultyReader }
 import ./guest { attend }
@@ -595,18 +596,153 @@ test "an impossible date makes the file unusable" with scenarios {
 }
 
 test "a bad or backward range is refused" with scenarios {
+  command = each("calendar", "cards")
   with_lines("", () => {
-    expect run_command("calendar ordo 2027-01-02 2027-01-01")
+    expect run_command("{command} ordo 2027-01-02 2027-01-01")
       == refused("the dates run backward, from 2027-01-02 to 2027-01-01")
 
     for date in [
       "1999-12-31", "2200-01-01", "2027-02-29", "2027-1-1", "03-25", "easter", "20270101",
     ] {
       for range in ["{date} 2199-12-31", "2000-01-01 {date}"] {
-        printed = run_command("calendar ordo {range}")
+        printed = run_command("{command} ordo {range}")
         expect printed.exit_code == 2 and printed.stdout == ""
       }
     }
+  })
+}
+
+const july = """
+  ribbons: red
+  service lauds: hymn collect
+  service vespers: hymn collect
+  evening: vespers
+  common ordinary
+    lauds.hymn 109
+    lauds.collect 111
+    vespers.hymn 127
+    vespers.collect < lauds.collect
+  day sunday < ordinary: Sunday
+  day monday < ordinary: Monday
+  day saturday < ordinary: Saturday
+  day st-benedict-eve < st-benedict: Eve of Saint Benedict
+    vespers.hymn 710-711
+  day st-benedict < ordinary: Saint Benedict
+    lauds.collect 713
+  """
+
+test "cards prints each service under its date, and the eve's in the evening" with scenarios {
+  lines = """
+    on saturday: saturday
+    on sunday: sunday rank 4
+    on 07-11: st-benedict rank 7 moves eve st-benedict-eve
+    """
+
+  stdout = """
+    Saturday 10 July 2027
+    Saturday
+    Lauds
+
+    1. Hymn
+       Begin on page 109.
+    2. Collect
+       Turn the page, to 111.
+    \u{c}
+    Saturday 10 July 2027
+    Eve of Saint Benedict
+    Vespers
+
+    1. Hymn
+       Begin on page 710. Read on to page 711.
+    2. Collect
+       Turn the page, to 713.
+
+    """
+
+  expect_run("{july}\n{lines}", "cards ordo 2027-07-10 2027-07-10", CommandResult { stdout })
+}
+
+test "cards leaves out one with a bad reference, and prints the rest" with scenarios {
+  lines = """
+      lauds.hymn < monks
+    on sunday: sunday rank 4
+    on monday: monday
+    on 07-11: st-benedict rank 3 moves eve st-benedict-eve
+    """
+
+  stdout = """
+    Sunday 11 July 2027
+    Sunday
+    Lauds
+
+    1. Hymn
+       Begin on page 109.
+    2. Collect
+       Turn the page, to 111.
+    \u{c}
+    Sunday 11 July 2027
+    Sunday
+    Vespers
+
+    Before the service
+      Put the red ribbon at page 111.
+
+    1. Hymn
+       Begin on page 127.
+    2. Collect
+       Go to the red ribbon, at page 111.
+    \u{c}
+    Monday 12 July 2027
+    Saint Benedict
+    Vespers
+
+    Before the service
+      Put the red ribbon at page 713.
+
+    1. Hymn
+       Begin on page 127.
+    2. Collect
+       Go to the red ribbon, at page 713.
+
+    """
+
+  stderr = "ribbons: 2027-07-12 lauds: st-benedict lauds.hymn: missing entry: st-benedict < monks\n"
+  expect_run("{july}\n{lines}", "cards ordo 2027-07-11 2027-07-12", CommandResult {
+    exit_code: 1,
+    stdout,
+    stderr,
+  })
+}
+
+test "cards reports each fault of the calendar, and needs no form feed for one card"
+    with scenarios {
+  stdout = "Saturday 14 August 2027\nSt maximilian\nLauds\n\n1. Collect\n   Begin on page 20.\n"
+  stderr = """
+    ribbons: 2027-08-13 lauds: no day
+    ribbons: 2027-08-13 vespers: no day
+    ribbons: 2027-08-14 vespers: clash of assumption, dedication
+    ribbons: 2027-08-15 lauds: clash of assumption, dedication
+    ribbons: 2027-08-15 vespers: clash of assumption, dedication
+    ribbons: 2027-08-16 lauds: no day
+    ribbons: 2027-08-16 vespers: no day
+    ribbons: 2027-08-17 lauds: missing day st-hyacint
+    ribbons: 2027-08-17 vespers: missing day st-helen-eve
+
+    """
+
+  source = with_days(faulty_august, august_days)
+  expect_run(source, "cards ordo 2027-08-13 2027-08-17", CommandResult {
+    exit_code: 1,
+    stdout,
+    stderr,
+  })
+}
+
+test "cards that are lost are reported" with scenarios {
+  with_lines("on monday: sunday", () => {
+    process = start_command("cards ordo 2027-01-04 2027-01-04")
+    process.close_output()
+    expect process.wait_for_exit(1m) == 3
   })
 }
 
@@ -666,6 +802,43 @@ test "a drawn file's check, cards and traces are as the model says" (drawn: Samp
           expect_card(sample, day, service, run_command("card ordo {day} {service}"))
           expect_trace(sample, day, service, run_command("trace ordo {day} {service}"))
         }
+      }
+    }
+  })
+}
+
+// What `cards` should print for some dates, going by the model's days and by `card`.
+fn expected_cards(almanac: Almanac, dates: [Date]) -> CommandResult {
+  var cards = List<Text>(), stderr = ""
+  for date in dates {
+    reading = almanac.read_date(date)
+    for service in ["lauds", "vespers"] {
+      day = if service == "lauds" { reading.day } else { reading.evening else reading.day }
+
+      // A day's name has no space, and what stands in its place does.
+      if day.contains(" ") {
+        stderr.add("ribbons: {date} {service}: {day}\n")
+        continue
+      }
+
+      printed = run_command("card ordo {day} {service}")
+      stderr.add(printed.stderr.replace("ribbons: ", "ribbons: {date} {service}: "))
+      if printed.exit_code == 0 { cards.push("{written_out(date)}\n{printed.stdout}") }
+    }
+  }
+
+  CommandResult { exit_code: Int(not stderr.is_empty()), stdout: cards.join("\u{c}\n"), stderr }
+}
+
+test "a drawn file's cards are those of the model's days, whatever the range" (
+  drawn: Sample,
+  almanac: Almanac,
+) with scenarios {
+  scenarios.run(main, autostart: false, () => {
+    for (sample, lines) in [(drawn, almanac), (drawn.mended(), almanac.filled())] {
+      write_file("ordo", "{sample.without_commons().source()}evening: vespers\n{lines.lines()}")
+      for (from, to) in [(shifted(4), shifted(7)), (shifted(5), shifted(5))] {
+        expect run_command("cards ordo {from} {to}") == expected_cards(lines, from.through(to))
       }
     }
   })

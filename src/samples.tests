@@ -231,6 +231,12 @@ pub fn Sample.crowded(self) -> Sample {
   sample
 }
 
+pub fn Sample.without_commons(self) -> Sample {
+  var sample = copy self
+  for edit draft in sample.drafts { draft.is_common = false }
+  sample
+}
+
 fn written(name: Name) -> Name {
   if name is :lost { :a } else { name }
 }
