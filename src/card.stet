@@ -1,8 +1,8 @@
 // Works out a guest's card for one service of one day.
-import ./finder { Finder }
+import ./finder { Texts }
 import ./references { Trail, follow, own_text }
 import ./ribbons { Move, Plan }
-import ./shorthand { Ordo, Page, Place, Slot, Wording }
+import ./shorthand { Page, Place, Slot, Wording }
 import ./turns { Turn, spread }
 import ./walks { has_text }
 
@@ -75,8 +75,10 @@ spec fn place_of(day: Str, service: Str, part: Str) -> Place {
   Place { entry: day, slot: Slot { service, part } }
 }
 
-pub fn make(ordo: Ordo, day: Str, service: Str) -> Card {
-  require ordo.services.has(service)
+// `texts` has to have been made for this day and service.
+pub fn make(texts: Texts, day: Str, service: Str) -> Card {
+  require texts.ordo.services.has(service)
+  spec ordo = texts.ordo
 
   // There's a card unless some part's chain is broken.
   claim if fails {
@@ -142,13 +144,14 @@ pub fn make(ordo: Ordo, day: Str, service: Str) -> Card {
 
   claim if succeeds { can_be_followed(result.starts, result.steps) }
 
-  wordings = resolve(ordo, ordo.places(day, service))
-  plan = ribbons.plan(wordings, ordo.ribbons.size)
-  steps = direct(ordo.services[service], wordings, plan)
-  Card { colors: ordo.ribbons[..plan.starts.size], starts: plan.starts, steps }
+  wordings = resolve(texts, texts.ordo.places(day, service))
+  plan = ribbons.plan(wordings, texts.ordo.ribbons.size)
+  steps = direct(texts.ordo.services[service], wordings, plan)
+  Card { colors: texts.ordo.ribbons[..plan.starts.size], starts: plan.starts, steps }
 }
 
-fn resolve(ordo: Ordo, places: [Place]) -> List<Wording> {
+fn resolve(texts: Texts, places: [Place]) -> List<Wording> {
+  spec ordo = texts.ordo
   claim if succeeds {
     result.size == places.size and every i, place in places {
       if follow(ordo, place) returns trail { trail.end == :found(result[i]) }
@@ -188,12 +191,9 @@ fn resolve(ordo: Ordo, places: [Place]) -> List<Wording> {
       if follow(ordo, places[i]) returns trail { trail.end is :found(_) or broken.has(trail) }
     }
 
-    // A chain may pass the same bases for many days, and a Finder only follows them once. Each part
-    // has its own, so that memory doesn't grow with the number of parts.
-    var texts = Finder(ordo)
-    match texts.find(place) {
+    match texts.get(place) {
       some(found) => wordings.push(found.wording)
-      none => broken.push_unique(follow(ordo, place))
+      none => broken.push_unique(follow(texts.ordo, place))
     }
   }
 

@@ -2,7 +2,7 @@
 // line, skipping the bases between them, and remembers where each borrowed line led.
 import ./bases { Inherited, is_settled }
 import ./references { Trail, Visit, follow }
-import ./shorthand { Ordo, Place, Wording }
+import ./shorthand { Ordo, Place, Slot, Wording }
 import ./walks { has_text, is_broken, text_after, walk }
 
 // A place's text, and how many references away it is.
@@ -56,6 +56,34 @@ pub fn Finder.find(edit self, start: Place) -> Found? {
   }
 
   found
+}
+
+// The texts of one service, for some days.
+pub type Texts { pub readonly ordo: read Ordo, found: Map<Place, Found?> }
+  claim every place, found in @found { is_answer(@ordo, place, found) }
+
+pub fn Texts.new(ordo: Ordo, days: [Text], service: Str) -> Texts {
+  require ordo.services.has(service)
+
+  var found = Map<Place, Found?>()
+  for part in ordo.services[service] {
+    // The days share a Finder, so that a chain is followed once for them all. Each part has its
+    // own, so that memory doesn't grow with the number of parts times the chain's length.
+    var finder = Finder(ordo)
+    for day in days {
+      place = Place { entry: day, slot: Slot { service, part } }
+      found[place] = finder.find(place)
+    }
+  }
+
+  Texts { ordo, found }
+}
+
+// Returns none if the chain from `start` is broken. It has to be one of the days' parts.
+pub fn Texts.get(self, start: Place) -> Found? {
+  require @found.has(start)
+
+  @found[start]
 }
 
 // The same text, this many more references away.

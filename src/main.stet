@@ -7,10 +7,11 @@ import system
 import time { Date }
 import unicode
 import ./audit
-import ./booklet
+import ./booklet { Booklet }
 import ./calendar
 import ./card
 import ./comparison
+import ./finder { Texts }
 import ./printing
 import ./references
 import ./shorthand { Ordo, Store }
@@ -68,7 +69,7 @@ fn load_between(file: cli.File, from: Date, to: Date) -> Ordo {
 data Report { text: Text, has_faults: Bool = false }
 
 fn print_card(ordo: Ordo, day: Str, service: Str) -> Report {
-  guide = card.make(ordo, day, service)
+  guide = card.make(Texts(ordo, [day], service), day, service)
   Report { text: printing.card_text(day, ordo.entries[day].title, service, guide) }
 }
 
@@ -110,10 +111,12 @@ fn list_dates(ordo: Ordo, from: Date, to: Date) -> Report {
 
 // Prints each card as it goes, since two centuries' cards could fill the memory.
 fn print_cards(ordo: Ordo, from: Date, to: Date) -> Report {
+  dates = calendar.between(ordo, from, to)
+  sheets = Booklet(ordo, dates)
   var separator = "", has_faults = false
-  for kept in calendar.between(ordo, from, to) {
+  for kept in dates {
     for service, _ in ordo.services {
-      match booklet.sheet(ordo, kept, service) {
+      match sheets.sheet(kept, service) {
         :printed(text) => {
           io.write_stdout(separator + text)
           separator = "\u{c}\n"

@@ -1,7 +1,13 @@
 // A guest follows the printed words alone, in a book of a few pages.
 import ./effort { least_effort }
+import ./finder { Texts }
 import ./guest { Guest, attend }
 import ./shorthand { Store }
+
+fn card_in(source: Str, day: Str, service: Str) -> Card {
+  ordo = Store.parse(source).ordo()
+  card.make(Texts(ordo, [day], service), day, service)
+}
 
 type SmallPage = Int where 1 <= it <= 19
 type Length = Int where 0 <= it <= 5
@@ -28,7 +34,7 @@ fn attend_service(parts: [Reading], ribbon_count: Size) -> Guest {
   order = List.filled_by(parts.size, at => "part-{at}").join(" ")
   entry = lines.reversed().join("\n")
   source = "ribbons: {colors.join(" ")}\nservice lauds: {order}\nday feast\n{entry}"
-  text = card_text("feast", "", "lauds", card.make(Store.parse(source).ordo(), "feast", "lauds"))
+  text = card_text("feast", "", "lauds", card_in(source, "feast", "lauds"))
 
   visitor = attend(text)
   expect visitor.heard == expected
@@ -87,7 +93,7 @@ test "two moves in one part come in the order of their pages" {
       lauds.collect {collect}
     """
 
-  text = card_text("feast", "", "lauds", card.make(Store.parse(source).ordo(), "feast", "lauds"))
+  text = card_text("feast", "", "lauds", card_in(source, "feast", "lauds"))
   moves = text.lines().filter(line => line.contains("move")).map(line => line.cut(',').0.trim())
   expect moves.join(". ") == "While page 205 is open. While page 215 is open"
 }
@@ -103,7 +109,7 @@ test "a ribbon is moved before the guest reads past its page" {
       lauds.collect 203
     """
 
-  text = card_text("feast", "", "lauds", card.make(Store.parse(source).ordo(), "feast", "lauds"))
+  text = card_text("feast", "", "lauds", card_in(source, "feast", "lauds"))
   steps = """
     2. Psalms
        Go to the red ribbon, at page 200. Read on to page 203.
@@ -127,7 +133,7 @@ test "a part is read to its end before a move to the spread where it ends" {
       lauds.collect {collect}
     """
 
-  text = card_text("feast", "", "lauds", card.make(Store.parse(source).ordo(), "feast", "lauds"))
+  text = card_text("feast", "", "lauds", card_in(source, "feast", "lauds"))
   steps = """
     2. Psalms
        Go to the red ribbon, at page 200. Read on to page {last}.
@@ -147,7 +153,7 @@ test "a long card lines up its steps, and only a ribbon's name keeps its hyphen"
       first-vespers.our-father 20
     """
 
-  made = card.make(Store.parse(source).ordo(), "all-saints", "first-vespers")
+  made = card_in(source, "all-saints", "first-vespers")
   text = card_text("all-saints", "", "first-vespers", made)
   beginning = """
     All saints
