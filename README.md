@@ -11,8 +11,10 @@ Build it with `stet release -o out/ribbons`, which needs Python 3.11 or later. S
     out/ribbons trace examples/abbey.ordo st-benedict vespers   # where each part comes from
     out/ribbons check examples/abbey.ordo                       # every circular or missing reference
     out/ribbons compare examples/abbey.ordo                     # the new reader against the old one
+    out/ribbons calendar examples/abbey.ordo 2027-01-01 2027-12-31   # each date's day
+    out/ribbons cards examples/abbey.ordo 2027-07-05 2027-07-11      # a week's cards
 
-Part of that card:
+Part of that first card:
 
     Before the service
       Put the red ribbon at page 120.
@@ -27,8 +29,9 @@ Part of that card:
      8. Antiphon
         Go to the red ribbon, at page 128.
 
-The exit code is 1 if `card`, `trace` or `check` finds a bad reference, or if `compare` finds a
-difference. It's 2 for a command line or a file that can't be used, and 3 if output was lost.
+The exit code is 1 if `card`, `trace` or `check` finds a bad reference, `compare` finds a difference,
+`check` finds a missing day, `calendar` can't give a date or an evening its day, or `cards` leaves a
+card out. It's 2 for a command line or a file that can't be used, and 3 if output was lost.
 
 ## The shorthand
     # The book's ribbons, and the parts of each service in order. A part may come twice.
@@ -72,6 +75,53 @@ away the line is. So Sunday, or a common, can say once that Vespers repeats the 
 
 Once a chain follows a line that names an entry, that entry is "the same day" from there on. `trace`
 shows which day a nameless line went to, as in `st-benedict < sunday < st-benedict lauds.collect`.
+
+## The calendar
+The same file says which day is kept on each date. This is part of the example's calendar for 2027.
+
+    evening: vespers
+    on sunday: sunday rank 4
+    on saturday: saturday
+    on easter-3: holy-thursday rank 9
+    on easter+7: low-sunday rank 9
+    on advent+1: advent-1-monday rank 2
+    on 03-25: annunciation rank 7 moves eve annunciation-eve
+    on 07-11: st-benedict rank 7 moves eve st-benedict-eve
+
+A line is `on WHEN: DAY`, then any of `rank N` (0 to 99, and 0 if not given), `moves` and `eve DAY`,
+in that order. Lines may share a WHEN, and may come above their days. `evening:` comes once at most,
+below its services and above any `eve`. WHEN is one of these:
+- A weekday, `sunday` to `saturday`.
+- A yearly date, `03-25`, or a single one, `2027-09-14`. `02-29` comes only in leap years.
+- `easter` (Gregorian) or `advent` (the Sunday from November 27 to December 3), perhaps with `+N` or
+  `-N` days. N is at most 365, and may cross New Year.
+
+### Which day is kept
+- The highest rank wins a date. A tie for highest among its own lines is a clash, and none wins.
+- An outranked line is dropped, unless it `moves`. Then it waits, and wins the first later date where
+  it outranks all the date's own lines. Those are dropped or wait in turn. Waiting lines go by highest
+  rank, then earliest date, then the file's order.
+- A line stops waiting once its day wins a date, even by another line on its first date, or when the
+  year ends.
+- A winner's `eve` takes the `evening:` services of the date before, if that date's winner or clash
+  has a lower rank, or it has neither. If a line in a clash would take the evening, the evening has
+  that clash too. A moved feast always follows an equal or higher rank, so it gets no eve.
+- A DAY that doesn't exist, or is a common, is a missing day. Its line still competes, and `check`
+  reports it, as `on 03-25: missing day NAME`.
+
+`calendar` prints a line for each date from FROM to TO, which lie in the years 2000 to 2199. In place
+of a name may stand `no day`, `missing day NAME` or `clash of A, B`.
+
+    2027-04-04 Sun low-sunday
+    2027-04-05 Mon annunciation, moved from 2027-03-25
+    …
+    2027-07-10 Sat saturday; evening: st-benedict-eve
+    2027-07-11 Sun st-benedict
+
+`cards` prints each date's services. Each card is a line such as `Monday 5 April 2027`, and then what
+`card` prints for the day that has that service, and a line with only a form feed goes between cards.
+A card that can't be made is left out, and reported on standard error, as in
+`ribbons: 2027-08-16 lauds: no day`.
 
 ## What's proved
 These hold for any entries that Python hands over, and for a card or a report before it's printed.

@@ -21,17 +21,26 @@ expect_text() {
 abbey=$(dirname "$0")/../examples/abbey.ordo
 
 expect_exit 0 "$PROGRAM" days "$abbey"
-expect_text out 'st-benedict      Saint Benedict, Abbot'
+expect_text out 'st-benedict       Saint Benedict, Abbot'
 
 expect_exit 0 "$PROGRAM" check "$abbey"
 expect_exit 0 "$PROGRAM" compare "$abbey"
-expect_text out 'Compared 4 days: 2 simple, 2 with longer chains, 0 with bad references.'
+expect_text out 'Compared 18 days: 2 simple, 16 with longer chains, 0 with bad references.'
 
 expect_exit 0 "$PROGRAM" card "$abbey" st-benedict lauds
 expect_text out 'Hymn: Inter aeternas'
 
 expect_exit 0 "$PROGRAM" trace "$abbey" st-benedict vespers
 expect_text out '713      st-benedict < monks < sunday < st-benedict lauds.collect'
+
+expect_exit 0 "$PROGRAM" calendar "$abbey" 2027-01-01 2027-12-31
+expect_text out '2027-04-04 Sun low-sunday'
+expect_text out '2027-04-05 Mon annunciation, moved from 2027-03-25'
+expect_text out '2027-07-10 Sat saturday; evening: st-benedict-eve'
+
+expect_exit 0 "$PROGRAM" cards "$abbey" 2027-01-01 2027-12-31
+expect_text out 'Monday 5 April 2027'
+expect_text out 'Eve of Saint Benedict'
 
 sed 's/common monks < sunday/common monks < st-benedict/' "$abbey" > circle
 expect_exit 1 "$PROGRAM" card circle st-benedict lauds
