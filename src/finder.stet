@@ -42,6 +42,7 @@ pub fn Finder.find(edit self, start: Place) -> Found? {
   }
 
   // These hold even of a chain that's too long for `follow` to list.
+  claim is_answer(@ordo, start, result)
   claim if references.own_text(@ordo, start) is some(own) { result?.wording == own }
   claim if result is some(text) { has_text(@ordo, start, text.wording) }
 
@@ -82,6 +83,14 @@ pub fn Texts.new(ordo: Ordo, days: [Text], service: Str) -> Texts {
 // Returns none if the chain from `start` is broken. It has to be one of the days' parts.
 pub fn Texts.get(self, start: Place) -> Found? {
   require @found.has(start)
+
+  // The answer is the one that the day's chain leads to, whichever other days are here.
+  claim sums_up(result, follow(@ordo, start)) by {
+    answer_fits_trail(@ordo, start, result, follow(@ordo, start))
+  }
+
+  claim if references.own_text(@ordo, start) is some(own) { result?.wording == own }
+  claim if result is some(text) { has_text(@ordo, start, text.wording) }
 
   @found[start]
 }

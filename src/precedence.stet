@@ -7,6 +7,73 @@ pub type Outcome = no_lines | won(line: Size, moved_from: Size?) | clash(lines: 
 // A line that was outranked on this date, and moves.
 data Waiting { line: Size, date: Size }
 
+pub spec fn rank_of(rules: [Rule], line: Size) -> Int {
+  if line < rules.size { rules[line].rank } else { -1 }
+}
+
+spec fn outranks_all(rules: [Rule], line: Size, others: [Size]) -> Bool {
+  every other in others { rank_of(rules, other) < rank_of(rules, line) }
+}
+
+spec fn is_highest(rules: [Rule], line: Size, others: [Size]) -> Bool {
+  every other in others { rank_of(rules, other) <= rank_of(rules, line) }
+}
+
+// Whether the line's day wins, by this line or another.
+spec fn keeps_day_of(rules: [Rule], outcome: Outcome, line: Size) -> Bool {
+  :won(winner, _) = outcome else return false
+  winner < rules.size and line < rules.size and rules[winner].day == rules[line].day
+}
+
+// Whether a line moves, and is outranked by another of its date's lines or by the winner.
+spec fn has_to_wait(rules: [Rule], lines: [Size], outcome: Outcome, line: Size) -> Bool {
+  is_outranked = not is_highest(rules, line, lines)
+    or (outcome is :won(winner, _) and rank_of(rules, line) < rank_of(rules, winner))
+  lines.has(line) and line < rules.size and rules[line].moves and is_outranked
+}
+
+// Whether a line is still waiting, after the dates that had these outcomes.
+spec fn is_waiting(rules: [Rule], own: [List<Size>], past: [Outcome], waiting: Waiting) -> Bool {
+  waiting.date < past.size <= own.size
+    and has_to_wait(rules, own[waiting.date], past[waiting.date], waiting.line)
+    and every date in waiting.date..past.size { not keeps_day_of(rules, past[date], waiting.line) }
+}
+
+// Highest rank, then earliest date, then the file's order.
+spec fn goes_first(rules: [Rule], first: Waiting, other: Waiting) -> Bool {
+  if rank_of(rules, first.line) != rank_of(rules, other.line) {
+    return rank_of(rules, first.line) > rank_of(rules, other.line)
+  }
+
+  if first.date != other.date { first.date < other.date } else { first.line <= other.line }
+}
+
+// Whether this is the outcome for a date that's left to its own lines.
+spec fn is_fair_contest(rules: [Rule], lines: [Size], outcome: Outcome) -> Bool {
+  leaders = lines.filter(line => is_highest(rules, line, lines))
+  match outcome {
+    :no_lines => lines.is_empty()
+    :won(line, moved_from) => moved_from is none and leaders == [line]
+    :clash(tied) => tied.size > 1 and leaders == tied
+  }
+}
+
+// Whether this is the outcome that the rules give for the date after those in `past`.
+spec fn is_next(rules: [Rule], own: [List<Size>], past: [Outcome], outcome: Outcome) -> Bool {
+  lines = own.get(past.size) else return false
+  if outcome is :won(line, some(date)) {
+    is_waiting(rules, own, past, Waiting { line, date })
+      and outranks_all(rules, line, lines)
+      and every other: Waiting {
+        if is_waiting(rules, own, past, other) { goes_first(rules, Waiting { line, date }, other) }
+      }
+  } else {
+    is_fair_contest(rules, lines, outcome) and every other: Waiting {
+      if is_waiting(rules, own, past, other) { not outranks_all(rules, other.line, lines) }
+    }
+  }
+}
+
 // The rank of the winner, or of the clash.
 pub fn Outcome.rank(self, rules: [Rule]) -> Rank? {
   match self {
@@ -20,6 +87,8 @@ fn highest_rank(rules: [Rule], lines: [Size]) -> Rank? { lines.map(line => rules
 
 // How a date's own lines fare against each other.
 fn contest(rules: [Rule], lines: [Size]) -> Outcome {
+  claim is_fair_contest(rules, lines, result)
+
   highest = highest_rank(rules, lines) else return :no_lines
   leaders = lines.filter(line => rules[line].rank == highest)
   if leaders.size == 1 { :won(leaders[0], moved_from: none) } else { :clash(leaders) }
@@ -37,8 +106,32 @@ fn decide_date(rules: [Rule], lines: [Size], queue: [Waiting]) -> Outcome {
 
 // `own` has each date's own lines, from January 1 on. Nothing waits from the year before.
 pub fn decide(rules: [Rule], own: [List<Size>]) -> List<Outcome> {
+  claim result.size == own.size
+  claim every date, outcome in result { is_next(rules, own, result[..date], outcome) }
+
+  // A moved feast is never early, and never displaces an equal or higher rank.
+  claim every date, outcome in result {
+    if outcome is :won(line, some(first)) {
+      first < date and own[first].has(line) and outranks_all(rules, line, own[date])
+    }
+  }
+
+  // It's kept once at most: its day has won nothing from its first date until now.
+  claim every date, outcome in result {
+    if outcome is :won(line, some(first)) {
+      every earlier in first..date { not keeps_day_of(rules, result[earlier], line) }
+    }
+  }
+
   var outcomes = List<Outcome>(), queue = List<Waiting>()
   for date, lines in own {
+    invariant outcomes.size == date
+    invariant every waiting: Waiting {
+      queue.has(waiting) == is_waiting(rules, own, outcomes, waiting)
+    }
+
+    invariant every at, outcome in outcomes { is_next(rules, own, outcomes[..at], outcome) }
+
     outcome = decide_date(rules, lines, queue)
     if outcome.rank(rules) is some(rank) {
       outranked = lines.filter(line => rules[line].moves and rules[line].rank < rank)
