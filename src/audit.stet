@@ -82,6 +82,10 @@ fn chain_faults(edit texts: Finder, places: [Place]) -> List<Text> {
 }
 
 fn missing_days(ordo: Ordo) -> List<Text> {
+  claim result.is_empty() == every rule in ordo.calendar {
+    ordo.has_day(rule.day) and (rule.eve is not some(eve) or ordo.has_day(eve))
+  }
+
   var found = List<Text>()
   for rule in ordo.calendar {
     if not ordo.has_day(rule.day) { found.push(missing_day_text(rule, rule.day)) }
