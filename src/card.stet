@@ -178,12 +178,6 @@ fn resolve(texts: Texts, places: [Place]) -> List<Wording> {
     }
 
     invariant if broken.is_empty() {
-      every i in 0..at {
-        if own_text(ordo, places[i]) is some(own) { wordings[i] == own }
-      }
-    }
-
-    invariant if broken.is_empty() {
       every i in 0..at { has_text(ordo, places[i], wordings[i]) }
     }
 

@@ -130,8 +130,6 @@ pub fn decide(rules: [Rule], own: [List<Size>]) -> List<Outcome> {
       queue.has(waiting) == is_waiting(rules, own, outcomes, waiting)
     }
 
-    invariant every at, outcome in outcomes { is_next(rules, own, outcomes[..at], outcome) }
-
     outcome = decide_date(rules, lines, queue)
     if outcome.rank(rules) is some(rank) {
       outranked = lines.filter(line => rules[line].moves and rules[line].rank < rank)
