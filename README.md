@@ -142,17 +142,29 @@ These hold for any entries that Python hands over, and for a card or a report be
   such a page by number if no ribbon lies there. That the ribbons were well placed is only tested.
 - `check` finds every broken chain, for each part of each day's services and each line of a common.
   It leaves a common's nameless line to the days, unless it points to a part that's never listed. It
-  finds nothing in a file where none of those chains is broken and no base is bad. Telling whether a
-  base is bad is only tested.
-- `card`, `check` and `compare` remember where each chain led, so as not to follow it again. They
-  always get the text that `trace` gets by following it link by link, or none if it's broken.
+  finds nothing in a file where none of those chains is broken, no base is bad and no day is missing.
+  Telling whether a base is bad, and the report of missing days, are only tested.
+- `card`, `cards`, `check` and `compare` remember where each chain led, so as not to follow it again.
+  They always get the text that `trace` gets by following it link by link, or none if it's broken.
+
+These hold for the calendar. Finding the dates that a line falls on is only tested, and so is putting
+each date together from its winner and its evening.
+- Given each date's own lines, it has just the winner or the clash that the rules above give it.
+- A moved feast is never early, and outranks all the lines of the date that it wins. Its day has won
+  nothing from its first date until then, so it's kept once at most.
+- A winning line only gives its own day and its own eve, and only if they're real days. A clash, or a
+  date that nothing wins, gives none.
+- An evening is taken just when the next date's winner, or a line in its clash, has an eve and
+  outranks this date's winner or clash, if it has one.
+- No date in the range is left out, and a date has the same day and evening in every range.
 
 The proofs don't rule out a crash. Arithmetic and indexes are checked at run time, and so are the
 page ranges that Python hands over. The planner's memory grows with the square of a service's parts,
 from 16 MB for 500 parts to over 1 GB for 5,000. `trace`, and the report of a broken chain, list
 every link, and with nameless lines a chain can pass the same bases for each day. If 1,100 days each
 have the day before as their base, and repeat its Vespers, `trace` takes 200 MB. For 3,000 it takes
-1.5 GB.
+1.5 GB. `cards` lists a broken chain for each date, so a year of chains with 50,000 links takes 7 s
+and prints 140 MB. It plans each day's service once, and 365 different ones of 500 parts take 12 s.
 
 ## What's only tested
 - All of the Python, including reading the shorthand, and the command around the proved parts. Drawn
@@ -168,3 +180,8 @@ have the day before as their base, and repeat its Vespers, `trace` takes 200 MB.
   difference in any service of any day, which is tried with an old reader that's made to be wrong.
 - That long chains are quick. Each command is timed on 50,000 days that borrow from the day before.
   `card`, `check` and `compare` are also timed on a chain of over a billion references among them.
+- The dates of Easter and Advent, in every year, and what `calendar` and `cards` print. Drawn
+  calendars around one New Year are compared with a model, in several ranges, and each card with what
+  `card` prints.
+- That a year's cards take only seconds, with 365 different days of eight services, or at the end of
+  those long chains. Both commands are also timed on all 200 years, with a line for each date.
