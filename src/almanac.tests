@@ -60,18 +60,19 @@ pub fn Almanac.lines(self) -> Text {
 // The lines that are highest on a date. There's one if it was won, and several in a clash.
 data Top { drafts: List<Draft>, rank: Int, moved_from: Date? }
 
-// Goes through the date's year, as far as the date.
-fn Almanac.top(self, last: Date) -> Top {
+// Goes through every date from January 1, 2032 to the one after the last shift.
+fn Almanac.tops(self) -> Map<Date, Top> {
   whens = @drafts.map(draft => draft.when())
-  var top = Top { drafts: [], rank: -1, moved_from: none }, waiting = List<(Draft, Date)>()
-  for date in parsed("{last.year}-01-01").through(last) {
+  var tops = Map<Date, Top>(), waiting = List<(Draft, Date)>()
+  for date in parsed("2032-01-01").through(later(shifted(13), 1)) {
+    waiting = waiting.filter(pair => pair.1.year == date.year)
     names = Form.all.flat_map(form => spellings(form, date))
     var own = List<Draft>()
     for at, draft in @drafts {
       if names.has(whens[at]) { own.push(draft) }
     }
 
-    top = Top {
+    var top = Top {
       drafts: own.filter(draft => own.all(other => other.rank <= draft.rank)),
       rank: -1,
       moved_from: none,
@@ -93,9 +94,11 @@ fn Almanac.top(self, last: Date) -> Top {
     if top.drafts.size == 1 {
       waiting = waiting.filter(pair => pair.0.day != top.drafts[0].day)
     }
+
+    tops[date] = top
   }
 
-  top
+  tops
 }
 
 fn name_text(name: Name) -> Text {
@@ -111,9 +114,16 @@ fn Top.text(self) -> Text {
 // `day` and `evening` are each a day's name, or what stands in its place.
 pub data Reading { day: Text, moved_from: Date?, evening: Text? }
 
-pub fn Almanac.read_date(self, date: Date) -> Reading {
-  today = @top(date)
-  tomorrow = @top(later(date, 1))
+// A reading for the date of each shift.
+pub fn Almanac.readings(self) -> Map<Date, Reading> {
+  tops = @tops()
+  Map.of(
+    shifted(0).through(shifted(13)),
+    date => (date, read_date(tops[date], tops[later(date, 1)])),
+  )
+}
+
+fn read_date(today: Top, tomorrow: Top) -> Reading {
   var reading = Reading { day: today.text(), moved_from: today.moved_from, evening: none }
   for draft in tomorrow.drafts {
     if draft.eve is some(eve) and today.rank < draft.rank {

@@ -114,8 +114,9 @@ test "a drawn calendar's dates are as the model says, in any range" (
     ordo = with_calendar(sample.lines())
     all = between(ordo, shifted(0), shifted(13))
     expect all.map(kept => kept.date) == shifted(0).through(shifted(13))
+    readings = sample.readings()
     for kept in all {
-      reading = sample.read_date(kept.date)
+      reading = readings[kept.date]
       expect "{kept.day}" == reading.day and kept.moved_from == reading.moved_from
       expect kept.evening.map(evening => "{evening}") == reading.evening
     }

@@ -809,9 +809,10 @@ test "a drawn file's check, cards and traces are as the model says" (drawn: Samp
 
 // What `cards` should print for some dates, going by the model's days and by `card`.
 fn expected_cards(almanac: Almanac, dates: [Date]) -> CommandResult {
+  readings = almanac.readings()
   var cards = List<Text>(), stderr = ""
   for date in dates {
-    reading = almanac.read_date(date)
+    reading = readings[date]
     for service in ["lauds", "vespers"] {
       day = if service == "lauds" { reading.day } else { reading.evening else reading.day }
 
