@@ -1,13 +1,10 @@
 # Notes
 
 ## Open questions
-1. Should a moved feast get its eve? The ticket says that an eve follows a moved feast, but also that
-   it only takes the evening of a lower rank. A feast moves to the first date that it can win, so the
-   date before always has an equal or higher rank. For now the ranks decide, as in the ticket's cases,
-   and so a feast that moves has no eve that year. That holds even if the date before has no lines
-   of its own and was won by another moved feast, since rule 11 forbids displacing that one.
-2. Is it a clash if the tied lines all name the same day? For now it is, as in `clash of feria,
-   feria`, since they may differ in their eves.
+1. What should happen when the book has too few ribbons for the marked parts? The ticket says that a
+   marked part always gets one, but rule 3 forbids using more than the book has. For now rule 3 wins.
+   The card is printed as usual, with exit code 0, and says "Find page" for as few marked parts as it
+   can. Nothing warns the monks, since the ticket leaves the wording and `check` as they are.
 
 ## Rules that must always hold
 1. My card lists every part of the service, exactly in the abbey's order.
@@ -24,6 +21,9 @@
 10. A date gets the same days and cards whatever range I ask for, and no day is ever guessed.
 11. A moved feast is kept once at most, never early, and never displaces an equal or higher rank.
 12. A year's cards take only seconds.
+13. I never have to find a marked part's page so that an unmarked part can have a ribbon.
+14. Marks never change which pages I read, and a file without marks gives the same output as it did
+    before there were marks.
 
 ## Other rules
 - Even pages are on the left, and two facing pages share a ribbon.
@@ -31,6 +31,12 @@
   serves the two pages where it lies.
 - A card is obeyed one sentence at a time. The guest reads on to the page of each ribbon move, makes
   it, and reads on again. A move to the spread where the part ends comes after all its reading.
+- A card has the fewest marked pages to find, then the fewest pages to find, then the fewest moves,
+  and then the fewest ribbons. A marked part counts each time that it comes.
+- A mark belongs to that service's part, on every day. It doesn't travel with a borrowed text.
+- A service has one `marked` line at most, anywhere below its own, and it doesn't end an entry. It
+  has to name at least one part, only parts of that service, and none twice.
+- The message for a line that can't be read doesn't mention `marked`, because of rule 14.
 - Ribbons are handed out in the order that the file lists them. `ribbons:` alone means none.
 - A line that borrows, named or nameless, counts as one reference and overrides its entry's base, as
   its own text would. If its reference is bad, that's reported, and the base isn't used in its place.
@@ -61,6 +67,8 @@
 - A single date lies in the years 2000 to 2199, in the file as well as on the command line.
 - `evening:` has to name a service, and an `eve` with no `evening:` above it makes the file unusable.
 - A line of the calendar may come anywhere, and doesn't end the entry that it's written under.
+- Tied lines clash even if they name the same day, as in `clash of feria, feria`.
+- The ranks decide an evening, so a moved feast gets no eve, even after another moved feast.
 - The lines in a clash aren't outranked, so they don't wait, even if they move. Those below them do.
   If a waiting line outranks a tie, there's no clash, and the tied lines are dropped or wait.
 - A line that crosses New Year belongs to the year where it lands, so it may come twice in a year, or
