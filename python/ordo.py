@@ -16,6 +16,7 @@ WEEKDAYS = ["monday", "tuesday", "wednesday", "thursday", "friday", "saturday", 
 NAME = r"\w[\w-]*"
 RIBBONS = re.compile(r"ribbons\s*:(.*)")
 SERVICE = re.compile(rf"service\s+({NAME})\s*:(.*)")
+MARKED = re.compile(rf"marked\s+({NAME})\s*:(.*)")
 HEADING = re.compile(rf"(day|common)\s+({NAME})(?:\s*<\s*({NAME}))?(?:\s*:(.*))?")
 PART = re.compile(rf"({NAME})\.({NAME})(?![\w-])\s*(.*)")
 PAGES = re.compile(r"([0-9]+)(?:-([0-9]+))?(?:\s*:(.*))?")
@@ -111,6 +112,7 @@ class Store:
     def __init__(self, source):
         self.ribbons = None
         self.services = {}
+        self.marked = {}
         self.entries = {}
         self.evening = []
         self.calendar = []
@@ -140,6 +142,8 @@ class Store:
             self._add_entry(*match.groups())
         elif match := SERVICE.fullmatch(line):
             self._add_service(match[1], _names(match[2]))
+        elif match := MARKED.fullmatch(line):
+            self._add_marks(match[1], _names(match[2]))
         elif match := RIBBONS.fullmatch(line):
             self._set_ribbons(_names(match[1]))
         elif match := EVENING.fullmatch(line):
@@ -163,6 +167,28 @@ class Store:
             raise ShorthandError(f"the service {name} has no parts")
         self.services[name] = parts
 
+    def _require_service(self, service):
+        if service not in self.services:
+            raise ShorthandError(f"no service named {service} is listed above")
+
+    def _require_part(self, service, part):
+        self._require_service(service)
+        if part not in self.services[service]:
+            raise ShorthandError(f"{service} has no part named {part}")
+
+    def _add_marks(self, service, parts):
+        self._require_service(service)
+        if service in self.marked:
+            raise ShorthandError(f"the marks of {service} are listed twice")
+        if not parts:
+            raise ShorthandError("no part is marked")
+        marked = self.marked[service] = set()
+        for part in parts:
+            self._require_part(service, part)
+            if part in marked:
+                raise ShorthandError(f"{service}.{part} is marked twice")
+            marked.add(part)
+
     def _add_entry(self, kind, name, base, title):
         if name in self.entries:
             raise ShorthandError(f"{name} has two entries")
@@ -173,10 +199,7 @@ class Store:
             raise ShorthandError("a part has to come under a day or a common")
 
         # A misspelled part would otherwise lose, silently, to the text that it was meant to replace.
-        if slot.service not in self.services:
-            raise ShorthandError(f"no service named {slot.service} is listed above")
-        if slot.part not in self.services[slot.service]:
-            raise ShorthandError(f"{slot.service} has no part named {slot.part}")
+        self._require_part(slot.service, slot.part)
         if slot in self._open_entry.lines:
             raise ShorthandError(f"this entry already has {slot.service}.{slot.part}")
         self._open_entry.lines[slot] = _line(slot, text)
@@ -187,8 +210,7 @@ class Store:
         if not services:
             raise ShorthandError("the evening has no services")
         for service in services:
-            if service not in self.services:
-                raise ShorthandError(f"no service named {service} is listed above")
+            self._require_service(service)
         self.evening = services
 
     def _add_rule(self, rule):

@@ -746,6 +746,66 @@ test "cards that are lost are reported" with scenarios {
   })
 }
 
+test "a service's second line of marks makes the file unusable" with scenarios {
+  source = """
+    ribbons: red
+    service vespers: hymn magnificat
+    marked vespers: hymn
+    marked vespers: magnificat
+    day sunday
+      vespers.hymn 127
+      vespers.magnificat 18
+    """
+
+  expect_run(
+    source,
+    "card ordo sunday vespers",
+    refused("ordo:4: the marks of vespers are listed twice"),
+  )
+}
+
+test "a mark on another service's part makes the file unusable" with scenarios {
+  source = """
+    ribbons: red
+    service vespers: hymn magnificat
+    service lauds: benedictus
+    marked vespers: benedictus
+    day sunday
+      vespers.hymn 127
+      vespers.magnificat 18
+      lauds.benedictus 16
+    """
+
+  expect_run(source, "check ordo", refused("ordo:4: vespers has no part named benedictus"))
+}
+
+test "whatever is marked, a moved feast gets no eve, and lines for one day clash" with scenarios {
+  source = """
+    ribbons: red
+    service vespers: hymn
+    marked vespers: hymn
+    evening: vespers
+    day feria
+      vespers.hymn 5
+    day holy < feria
+    day feast < feria
+    day feast-eve < feria
+    on easter-3: holy rank 9
+    on 03-25: feast rank 7 moves eve feast-eve
+    on saturday: feria
+    on 03-27: feria
+    """
+
+  stdout = """
+    2027-03-25 Thu holy
+    2027-03-26 Fri feast, moved from 2027-03-25
+    2027-03-27 Sat clash of feria, feria
+
+    """
+
+  expect_run(source, "calendar ordo 2027-03-25 2027-03-27", CommandResult { exit_code: 1, stdout })
+}
+
 // The rest goes from a drawn file's text to what the command prints, and compares that with the
 // model.
 

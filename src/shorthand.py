@@ -19,7 +19,8 @@ class Store:
     def ordo(self) -> Ordo:
         entries = {name: _entry(entry) for name, entry in self._store.entries.items()}
         calendar = [_rule(rule) for rule in self._store.calendar]
-        return Ordo(self._store.ribbons, self._store.services, entries, self._store.evening, calendar)
+        marked = {Slot(service, part) for service, parts in self._store.marked.items() for part in parts}
+        return Ordo(self._store.ribbons, self._store.services, marked, entries, self._store.evening, calendar)
 
     def old_read(self, day: str, service: str) -> list[OldAnswer]:
         answers = self._store.read(day, service)

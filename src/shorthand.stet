@@ -46,10 +46,12 @@ pub type When =
 pub data Rule { when_text: Text, when: When, day: Text, rank: Rank, moves: Bool, eve: Text? }
 
 // All that a shorthand file says. Each service has the names of its parts, in the abbey's order.
-// `evening` has the services that an eve takes, and `calendar` is in the file's order.
+// `marked` has the parts that get ribbons first. `evening` has the services that an eve takes, and
+// `calendar` is in the file's order.
 pub data Ordo {
   ribbons: List<Text>,
   services: Map<Text, List<Text>>,
+  marked: Set<Slot>,
   entries: Map<Text, Entry>,
   evening: List<Text>,
   calendar: List<Rule>,

@@ -53,6 +53,19 @@ test "each kind of calendar line crosses from Python" {
     == [:weekly(7), single, :easter(-365), :advent(365)]
 }
 
+test "each service's marks cross from Python" {
+  source = """
+    ribbons:
+    service lauds: hymn collect
+    service vespers: hymn collect
+    marked vespers: hymn collect
+    marked lauds: collect
+    """
+
+  marked = Store.parse(source).ordo().marked.map(slot => "{slot}")
+  expect marked.sorted() == ["lauds.collect", "vespers.collect", "vespers.hymn"]
+}
+
 const valid = "ribbons: red\nservice a: b c\nday d < e: F\na.b 1-2: G\na.c < d a.b\ncommon e\na.c omit\na.b < a.c"
 
 // Any other exception in Python, or a value that doesn't fit its type, would be a panic.
@@ -61,6 +74,16 @@ test "damaged shorthand is either read or refused" (position: u8, inserted: Text
   source = "{valid[..at]}{inserted}{valid[min(at + Int(removed) % 4, valid.size)..]}"
   store = Store.parse(source) catch Mistake(_) { return }
   expect not store.ordo().services.is_empty()
+}
+
+const valid_marks = "marked a: c b"
+
+test "damaged marks are either read or refused" (position: u8, inserted: Text, removed: u8) {
+  at = Int(position) % valid_marks.size
+  rest = valid_marks[min(at + Int(removed) % 4, valid_marks.size)..]
+  store = Store.parse("{valid}\n{valid_marks[..at]}{inserted}{rest}") catch Mistake(_) { return }
+  ordo = store.ordo()
+  expect ordo.marked.all(slot => ordo.services[slot.service].has(slot.part))
 }
 
 const valid_calendar =

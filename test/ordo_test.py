@@ -75,6 +75,15 @@ class Storing(unittest.TestCase):
         store = Store("ribbons:\nservice evening: on\nservice on: eve\nday on\nevening.on 1: A\non.eve 2: B")
         self.assertEqual((len(store.entries["on"].lines), store.evening, store.calendar), (2, [], []))
 
+    def test_marks_are_stored_and_do_not_end_an_entry(self):
+        store = Store(BOOK + "service sext: hymn hymn\nmarked sext:hymn\nday a\n  marked  lauds : hymn psalms\nlauds.hymn 7")
+        self.assertEqual(store.marked, {"sext": {"hymn"}, "lauds": {"psalms", "hymn"}})
+        self.assertEqual(store.entries["a"].lines, {HYMN: Printed(7, 7)})
+
+    def test_marked_is_still_a_name(self):
+        store = Store("ribbons:\nservice marked: marked\nday marked\nmarked.marked 1: A")
+        self.assertEqual((len(store.entries["marked"].lines), store.marked), (1, {}))
+
     def assert_refused(self, source, line_number, words):
         with self.subTest(source[:100]):
             with self.assertRaisesRegex(ShorthandError, words) as caught:
@@ -114,6 +123,21 @@ class Storing(unittest.TestCase):
             ("# A comment\rlauds.hymn 2", "control character"),
         ]:
             self.assert_refused(BOOK + "day a\nlauds.psalms 1\n" + line, 5, words)
+
+    def test_a_mistake_in_the_marks_is_refused(self):
+        self.assert_refused(BOOK + "marked lauds: hymn\nmarked lauds: psalms", 4, "marks of lauds are listed twice")
+        for line, words in [
+            ("marked sext: hymn", "no service named sext"),
+            ("marked sext:", "no service named sext"),
+            ("marked lauds:", "no part is marked"),
+            ("marked lauds: hymn psalms hymn", "lauds.hymn is marked twice"),
+            ("marked lauds: hymn collect", "no part named collect"),
+            ("marked lauds: Hymn", "no part named Hymn"),
+            ("marked lauds: hymn, psalms", "'hymn,' isn't a name"),
+            ("marked lauds hymn", "expected ribbons"),
+            ("marked: hymn", "expected ribbons"),
+        ]:
+            self.assert_refused(BOOK + line + "\nservice sext: hymn collect", 3, words)
 
     def test_a_mistake_in_the_evening_is_refused(self):
         self.assert_refused(BOOK + "evening:", 3, "no services")
