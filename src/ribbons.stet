@@ -153,6 +153,8 @@ fn choose_handovers(jumps: [Jump], ribbon_count: Size) -> Handovers {
   }
 }
 
+const max_edge_cost = Int(u32.max_value())
+
 // Accepts one offer for each jump, and at most one from each giver, at the least total cost.
 // Returns the jump that each giver gives to.
 fn cheapest_takers(offers: [Offer], giver_count: Size, jump_count: Size) -> List<Size?> {
@@ -170,9 +172,21 @@ fn cheapest_takers(offers: [Offer], giver_count: Size, jump_count: Size) -> List
   for giver in 0..giver_count { edges.push((source, giver)) }
   for jump in 0..jump_count { edges.push((giver_count + jump, sink)) }
 
-  var costs = offers.map(offer => u32(offer.cost))
+  var costs = offers.map(offer => u32(offer.cost % max_edge_cost))
   costs.grow_to(edges.size, 0)
-  network = Network.from_edges(sink + 1, edges) else panic("each edge joins two of the nodes")
+
+  // An offer that costs too much for one edge goes on through further nodes, and pays at each.
+  var node_count = sink + 1
+  for edge, offer in offers {
+    for _ in 0..offer.cost / max_edge_cost {
+      edges.push((node_count, edges[edge].1))
+      costs.push(u32(max_edge_cost))
+      edges[edge].1 = node_count
+      node_count += 1
+    }
+  }
+
+  network = Network.from_edges(node_count, edges) else panic("each edge joins two of the nodes")
   flow = network.min_cost_flow(source, sink, List.filled(edges.size, u32(1)), costs, jump_count)
 
   var taker = List<Size?>.filled(giver_count, none)

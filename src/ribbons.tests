@@ -23,6 +23,22 @@ test "a ribbon is moved when that saves a search" {
   expect plan(parts, 3) == Plan { starts: [50, 90, 54] }
 }
 
+test "an offer may cost more than one edge can" {
+  cost = each(1, 2, 40) * max_edge_cost + each(-1, 0, 1)
+  extra = each(-1, 1)
+
+  // Two jumps want one ribbon, which is the last giver.
+  offers = [
+    Offer { giver: 0, jump: 0, cost },
+    Offer { giver: 1, jump: 1, cost: cost + extra },
+    Offer { giver: 2, jump: 0, cost: 1 },
+    Offer { giver: 2, jump: 1, cost: 1 },
+  ]
+
+  expected: List<Size?> = if extra > 0 { [0, none, 1] } else { [none, 1, 0] }
+  expect cheapest_takers(offers, 3, 2) == expected
+}
+
 // The rest compares a plan with all that a guest could do, in a book of a few spreads.
 type SmallPage = Int where 1 <= it <= 13
 type Length = Int where 0 <= it <= 5
