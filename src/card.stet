@@ -49,7 +49,7 @@ spec fn arrives(from: Page?, ribbon_pages: [Page], turn: Turn, to: Page) -> Bool
     :back => spread(to) == spread(page) - 1
     :ribbon(ribbon) =>
       is_far and ribbon < ribbon_pages.size and spread(to) == spread(ribbon_pages[ribbon])
-    :search => is_far and every marked in ribbon_pages { spread(marked) != spread(to) }
+    :search => is_far and every laid in ribbon_pages { spread(laid) != spread(to) }
   }
 }
 
@@ -145,7 +145,7 @@ pub fn make(texts: Texts, day: Str, service: Str) -> Card {
   claim if succeeds { can_be_followed(result.starts, result.steps) }
 
   wordings = resolve(texts, texts.ordo.places(day, service))
-  plan = ribbons.plan(wordings, texts.ordo.ribbons.size)
+  plan = ribbons.plan(wordings, texts.ordo.ribbons.size, texts.ordo.marked_steps(service))
   steps = direct(texts.ordo.services[service], wordings, plan)
   Card { colors: texts.ordo.ribbons[..plan.starts.size], starts: plan.starts, steps }
 }

@@ -4,13 +4,14 @@ import ./effort { Effort }
 // The guest never looks ahead on the card, and never turns a page unless they're told to.
 //
 // `open` and `ribbons` keep a page as the left-hand one of its spread. `heard` has each part's
-// heading and its pages. `reading` is none until the guest has found the latest part.
+// heading and its pages. `reading` is none until the guest has found the latest part. `searched`
+// has the position of each part that they had to find by number.
 pub type Guest {
   open: Int? = none,
   reading: Reading? = none,
   ribbons: Map<Text, Int> = Map(),
   pub readonly heard: List<Text> = [],
-  searches: Int = 0,
+  searched: List<Int> = [],
   moves: Int = 0,
 }
 
@@ -29,7 +30,10 @@ pub fn attend(card_text: Str) -> Guest {
 // The ribbons that the guest has used, in the order that they were laid.
 pub fn Guest.colors(self) -> List<Text> { @ribbons.keys() }
 
-pub fn Guest.effort(self) -> Effort { (@searches, @moves, @ribbons.size) }
+// `marked` has the positions of the marked parts, which the card doesn't show.
+pub fn Guest.effort(self, marked: [Int] = []) -> Effort {
+  (@searched.count(step => marked.has(step)), @searched.size, @moves, @ribbons.size)
+}
 
 fn page_number(page: Str) -> Int { page.to_int() else panic("{page} isn't a page") }
 
@@ -91,7 +95,7 @@ fn Guest.turn(edit self, words: [Str]) -> Text {
     ["Turn", "back", "one", "page", "to", page] => (open - 2, page)
     ["Go", "to", "the", color, "ribbon", "at", "page", page] => (@ribbons[color], page)
     ["Find", "page", page] => {
-      @searches += 1
+      @searched.push(@heard.size - 1)
       (left_page(page), page)
     }
     else => panic("the guest doesn't understand: {words.join(" ")}")

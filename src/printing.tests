@@ -1,5 +1,5 @@
 // A guest follows the printed words alone, in a book of a few pages.
-import ./effort { least_effort }
+import ./effort { Said, least_effort }
 import ./finder { Texts }
 import ./guest { Guest, attend }
 import ./shorthand { Store }
@@ -16,8 +16,9 @@ type Few = Int where 0 <= it <= 3
 // A part's first page and how many more it has, or none if it's omitted.
 type Reading = (Int, Int)?
 
-// Has a guest follow the card for these parts, and expects them to hear each one.
-fn attend_service(parts: [Reading], ribbon_count: Size) -> Guest {
+// Has a guest follow the card for these parts, and expects them to hear each one. `marked` has the
+// positions of the marked parts.
+fn attend_service(parts: [Reading], ribbon_count: Size, marked: [Int] = []) -> Guest {
   var lines = List<Text>(), expected = List<Text>()
   for at, part in parts {
     (written, heard) = match part {
@@ -28,6 +29,10 @@ fn attend_service(parts: [Reading], ribbon_count: Size) -> Guest {
 
     lines.push("lauds.part-{at} {written}")
     expected.push("Part {at} {heard}")
+  }
+
+  if not marked.is_empty() {
+    lines.push("marked lauds: {marked.map(at => "part-{at}").join(" ")}")
   }
 
   colors = List.filled_by(ribbon_count, at => "color-{at}")
@@ -50,15 +55,38 @@ type BookPage = Int where 1 <= it <= 23
 type Service = List<(BookPage, Length)?> where 1 <= it.size <= 30
 
 // Each service is tried with more ribbons until a further one would be of no use.
-test "the printed card asks the least of a guest, with any number of ribbons" (service: Service) {
-  parts = service.map(part => Reading(part))
-  said: List<(Int, Int)> =
-    parts.filter_map(part => part.map(((first, length)) => (first, first + length)))
+fn expect_least_effort(parts: [Reading], marked: [Int]) {
+  var said = List<Said>()
+  for at, part in parts {
+    (first, length) = part else continue
+    said.push(Said { first, last: first + length, is_marked: marked.has(at) })
+  }
+
   for ribbon_count in 0..=12 {
     least = least_effort(said, ribbon_count)
-    expect attend_service(parts, ribbon_count).effort() == least
-    if least.2 < ribbon_count { break }
+    expect attend_service(parts, ribbon_count, marked).effort(marked) == least
+    if least.3 < ribbon_count { break }
   }
+}
+
+test "the printed card asks the least of a guest, with any number of ribbons" (service: Service) {
+  expect_least_effort(service.map(part => Reading(part)), [])
+}
+
+fn positions(is_marked: [Bool]) -> List<Int> {
+  List.filled_by(is_marked.size, at => at).filter(at => is_marked[at])
+}
+
+test "marks come first, and then the card asks the least" (service: Service, marks: [Bool; 30]) {
+  expect_least_effort(service.map(part => Reading(part)), positions(marks[..service.size]))
+}
+
+test "one marked part outweighs any number of others" {
+  // Pages 50 and 90 keep coming, and the last part could only have a ribbon that waits for it.
+  parts = List<Reading>.filled_by(each(2, 5, 300), at => (50 + 40 * (at % 2), 0)) + [(10, 0)]
+  last = parts.size - 1
+  expect attend_service(parts, 1, [last]).effort([last]) == (0, last - 1, 0, 1)
+  expect attend_service(parts, 0, [last]).effort([last]) == (1, last, 0, 0)
 }
 
 test "each further ribbon saves a search, however many the book has" {
@@ -66,18 +94,18 @@ test "each further ribbon saves a search, however many the book has" {
   parts = List<Reading>.filled_by(41, at => (10 * (at + 1), 0))
   ribbon_count = each(0..=42)
   used = min(ribbon_count, 40)
-  expect attend_service(parts, ribbon_count).effort() == (40 - used, 0, used)
+  expect attend_service(parts, ribbon_count).effort() == (0, 40 - used, 0, used)
 }
 
 test "an omitted part leaves the book where it was" {
-  expect attend_service([none, (10, 0), none, (12, 0), none, (50, 0)], 1).effort() == (0, 0, 1)
+  expect attend_service([none, (10, 0), none, (12, 0), none, (50, 0)], 1).effort() == (0, 0, 0, 1)
 }
 
 test "a guest can be sent to the last page that a book can have" {
   last = Int.max_value()
   parts: List<Reading> = [(1, 0), (last, 0), (1, last - 1), (last - 2, 2)]
-  expect attend_service(parts, 0).effort() == (2, 0, 0)
-  expect attend_service(parts, 2).effort() == (0, 0, 2)
+  expect attend_service(parts, 0).effort() == (0, 2, 0, 0)
+  expect attend_service(parts, 2).effort() == (0, 0, 0, 2)
 }
 
 test "two moves in one part come in the order of their pages" {

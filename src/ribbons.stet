@@ -1,8 +1,9 @@
 // Plans where the book's ribbons go during one service.
 //
 // A guest lays ribbons before the service. After that they can only move one to a spread that's
-// open, and only while they read a part. The plan leaves the fewest pages to be found by number,
-// then has the fewest moves, and then uses the fewest ribbons.
+// open, and only while they read a part. The plan leaves the fewest marked parts to be found by
+// number, which is none if the book has ribbons enough. Then it leaves the fewest pages of any
+// kind, then has the fewest moves, and then uses the fewest ribbons.
 import graph { Network }
 import ./shorthand { Page, Wording }
 import ./turns { spread }
@@ -15,7 +16,7 @@ pub data Plan { starts: List<Page> = [], moves: List<Move> = [] }
 
 // A part that begins more than one leaf from where the guest stopped. `last_open` is the latest
 // earlier part that showed its page, which is the last chance to move a ribbon there.
-data Jump { step: Size, page: Page, last_open: Size? }
+data Jump { step: Size, page: Page, last_open: Size?, is_marked: Bool }
 
 // Whether the guest has this page open at some time during the part.
 pub fn shows(wording: Wording, page: Page) -> Bool {
@@ -40,12 +41,13 @@ pub spec fn is_in_reading_order(moves: [Move]) -> Bool {
   }
 }
 
-pub fn plan(parts: [Wording], ribbon_count: Size) -> Plan {
+// `marked` has the positions of the marked parts.
+pub fn plan(parts: [Wording], ribbon_count: Size, marked: [Size] = []) -> Plan {
   claim result.starts.size <= ribbon_count
   claim is_possible(result, parts)
   claim is_in_reading_order(result.moves)
 
-  jumps = find_jumps(parts)
+  jumps = find_jumps(parts, marked)
   handovers = choose_handovers(jumps, ribbon_count)
 
   // The ribbons are handed out in the order that the guest first needs them.
@@ -74,7 +76,7 @@ pub fn plan(parts: [Wording], ribbon_count: Size) -> Plan {
   planned
 }
 
-fn find_jumps(parts: [Wording]) -> List<Jump> {
+fn find_jumps(parts: [Wording], marked: [Size]) -> List<Jump> {
   claim every jump in result {
     if jump.last_open is some(step) { step < parts.size and shows(parts[step], jump.page) }
   }
@@ -84,7 +86,7 @@ fn find_jumps(parts: [Wording]) -> List<Jump> {
     :printed(pages, _) = wording else continue
     if turns.between(open, pages.first) is :search {
       last_open = parts[..step].find_last_where(earlier => shows(earlier, pages.first))
-      jumps.push(Jump { step, page: pages.first, last_open })
+      jumps.push(Jump { step, page: pages.first, last_open, is_marked: marked.has(step) })
     }
 
     open = pages.last
@@ -119,10 +121,12 @@ fn list_offers(jumps: [Jump], ribbon_count: Size) -> List<Offer> {
   lay_cost = 1
   move_cost = ribbon_count + 1
   search_cost = (jumps.size + 1) * move_cost
+  marked_search_cost = (jumps.size + 1) * search_cost
 
   var offers = List<Offer>()
   for jump, later in jumps {
-    offers.push(Offer { giver: jump, jump, cost: search_cost })
+    cost = if later.is_marked { marked_search_cost } else { search_cost }
+    offers.push(Offer { giver: jump, jump, cost })
     for ribbon in 0..ribbon_count {
       offers.push(Offer { giver: jumps.size + ribbon, jump, cost: lay_cost })
     }

@@ -44,8 +44,8 @@ type SmallPage = Int where 1 <= it <= 13
 type Length = Int where 0 <= it <= 5
 type Few = Int where 0 <= it <= 2
 
-// Searches, moves and ribbons, in order of how much they matter.
-type Effort = (Int, Int, Int)
+// Searches for marked parts, all searches, moves and ribbons, in order of how much they matter.
+type Effort = (Int, Int, Int, Int)
 
 // Every way that the ribbons could lie, as the left-hand page of each.
 fn layouts(ribbon_count: Int) -> List<List<Int>> {
@@ -60,21 +60,27 @@ fn needs_search(parts: [Pages], step: Int, layout: [Int]) -> Bool {
   step > 0 and (first - left_page(parts[step - 1].last)).abs() > 2 and not layout.has(first)
 }
 
-fn least_effort(parts: [Pages], ribbon_count: Int) -> Effort {
+fn least_effort(parts: [Pages], ribbon_count: Int, marked: [Size]) -> Effort {
   var best = Map<List<Int>, Effort>()
   for used in 0..=ribbon_count {
-    for layout in layouts(used) { best[layout] = (0, 0, used) }
+    for layout in layouts(used) { best[layout] = (0, 0, 0, used) }
   }
 
   for step, pages in parts {
-    for layout in best.keys() { best[layout].0 += Int(needs_search(parts, step, layout)) }
+    for layout in best.keys() {
+      if not needs_search(parts, step, layout) { continue }
+      best[layout].0 += Int(marked.has(step))
+      best[layout].1 += 1
+    }
+
     for ribbon in 0..ribbon_count {
-      for layout, (searches, moves, used) in copy best {
+      for layout, (marked_searches, searches, moves, used) in copy best {
         if ribbon >= used { continue }
+        effort = (marked_searches, searches, moves + 1, used)
         for page in pages.first..=pages.last {
           var moved = copy layout
           moved[ribbon] = left_page(page)
-          if (searches, moves + 1, used) < best[moved] { best[moved] = (searches, moves + 1, used) }
+          if effort < best[moved] { best[moved] = effort }
         }
       }
     }
@@ -83,20 +89,26 @@ fn least_effort(parts: [Pages], ribbon_count: Int) -> Effort {
   best.values().min() else panic("using no ribbons is always possible")
 }
 
-fn effort_of(parts: [Pages], planned: Plan) -> Effort {
-  var layout = planned.starts.map(page => left_page(page)), searches = 0
+fn effort_of(parts: [Pages], planned: Plan, marked: [Size]) -> Effort {
+  var layout = planned.starts.map(page => left_page(page)), searched = List<Size>()
   for step in 0..parts.size {
-    searches += Int(needs_search(parts, step, layout))
+    if needs_search(parts, step, layout) { searched.push(step) }
     for move in planned.moves {
       if move.step == step { layout[move.ribbon] = left_page(move.page) }
     }
   }
 
-  (searches, planned.moves.size, planned.starts.size)
+  (searched.count(step => marked.has(step)), searched.size, planned.moves.size, planned.starts.size)
 }
 
-test "no way of using the ribbons is less effort" (sizes: List<(SmallPage, Length)>, count: Few) {
-  parts = sizes.map(((first, length)) => Pages { first, last: first + length })
-  planned = plan(parts.map(pages => Wording.printed(pages, "")), count)
-  expect effort_of(parts, planned) == least_effort(parts, count)
+test "no way of using the ribbons is less effort" (
+  drawn: List<(SmallPage, Length, Bool)>,
+  count: Few,
+) {
+  parts = drawn.map(((first, length, _)) => Pages { first, last: first + length })
+  marks = List<Size>.filled_by(drawn.size, step => step).filter(step => drawn[step].2)
+  for marked in [[], marks] {
+    planned = plan(parts.map(pages => Wording.printed(pages, "")), count, marked)
+    expect effort_of(parts, planned, marked) == least_effort(parts, count, marked)
+  }
 }

@@ -23,7 +23,13 @@ type Note =
 // `notes` has a row for each service, and in it a note for each part.
 data Draft { is_common: Bool, has_title: Bool, base: Name?, notes: [[Note; 3]; 2] }
 
-pub data Sample { ribbon_count: RibbonCount, orders: [Order; 2], drafts: [Draft; 4] }
+// `marks` has a row for each service, and in it whether each part is marked.
+pub data Sample {
+  ribbon_count: RibbonCount,
+  orders: [Order; 2],
+  marks: [[Bool; 3]; 2],
+  drafts: [Draft; 4],
+}
 
 // One part of one service in one entry.
 pub data Spot { name: Name, service: Service, part: Part }
@@ -63,6 +69,10 @@ pub fn Sample.spots(self, name: Name, service: Service) -> List<Spot> {
   @orders[Int(service)].map(part => Spot { name, service, part })
 }
 
+pub fn Sample.marked_parts(self, service: Service) -> List<Part> {
+  Part.all.filter(part => @marks[Int(service)][Int(part)] and @orders[Int(service)].has(part))
+}
+
 // Each part of each service, once.
 pub fn Sample.all_spots(self, name: Name) -> List<Spot> {
   Set.of(Service.all.flat_map(service => @spots(name, service))).keys()
@@ -96,6 +106,8 @@ pub fn Sample.source(self) -> Text {
   var text = "ribbons: {@colors().join(" ")}\n"
   for service in Service.all {
     text.add("service {service}: {@orders[Int(service)].map(part => part.name).join(" ")}\n")
+    marked = @marked_parts(service).map(part => part.name)
+    if not marked.is_empty() { text.add("marked {service}: {marked.join(" ")}\n") }
   }
 
   for name in @names() {

@@ -79,6 +79,18 @@ pub fn Ordo.days(self) -> List<Text> {
 
 pub fn Ordo.has_day(self, name: Str) -> Bool { @entries.get(name) is some(entry) and entry.is_day }
 
+// The positions of a service's marked parts, each time that they come.
+pub fn Ordo.marked_steps(self, service: Str) -> List<Size> {
+  require @services.has(service)
+
+  var steps = List<Size>()
+  for step, part in @services[service] {
+    if @marked.has(Slot { service, part }) { steps.push(step) }
+  }
+
+  steps
+}
+
 // Where to begin looking for each part of a day's service, in the abbey's order.
 pub fn Ordo.places(self, day: Str, service: Str) -> List<Place> {
   require @services.has(service)
