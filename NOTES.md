@@ -31,11 +31,9 @@
   serves the two pages where it lies.
 - A card is obeyed one sentence at a time. The guest reads on to the page of each ribbon move, makes
   it, and reads on again. A move to the spread where the part ends comes after all its reading.
-- A card has the fewest marked pages to find, then the fewest pages to find, then the fewest moves,
-  and then the fewest ribbons. A marked part counts each time that it comes.
-- A mark belongs to that service's part, on every day. It doesn't travel with a borrowed text.
-- A service has one `marked` line at most, anywhere below its own, and it doesn't end an entry. It
-  has to name at least one part, only parts of that service, and none twice.
+- With too few ribbons for the marks, a marked part counts each time that its page has to be found.
+  The order of the names in a `marked` line doesn't matter.
+- A `marked` line doesn't end the entry that it's written under. A bad one makes the file unusable.
 - The message for a line that can't be read doesn't mention `marked`, because of rule 14.
 - Ribbons are handed out in the order that the file lists them. `ribbons:` alone means none.
 - A line that borrows, named or nameless, counts as one reference and overrides its entry's base, as

@@ -76,6 +76,30 @@ away the line is. So Sunday, or a common, can say once that Vespers repeats the 
 Once a chain follows a line that names an entry, that entry is "the same day" from there on. `trace`
 shows which day a nameless line went to, as in `st-benedict < sunday < st-benedict lauds.collect`.
 
+### Marking the parts that guests sing
+Guests can't hunt for a page when they join in, so the example marks its canticles and Our Fathers.
+
+    marked lauds: benedictus our-father
+    marked vespers: magnificat our-father
+
+A marked part has first call on the ribbons, on every day and each time that it comes. It needs
+none if it's the first part said, is omitted, or begins on a page that's open or one leaf away. The
+ribbon may be laid beforehand or moved there, and may serve other parts too. After the marks, a card
+has the fewest pages to find, then the fewest moves, then the fewest ribbons.
+
+| At Saint Benedict's Vespers | Without the marks | With them |
+|-|-|-|
+| Reading | Go to the green ribbon, at page 904. | Find page 904. |
+| Hymn | Go to the gold ribbon, at page 714. | Find page 714. |
+| Magnificat | Find page 18. | Go to the green ribbon, at page 18. |
+| Our father | Find page 20. | Go to the gold ribbon, at page 20. |
+
+If the book has too few ribbons for the marked parts, the card is still printed, and says "Find page"
+for as few of them as it can. A ribbon for each marked part of the service is always enough.
+
+A service has one `marked` line at most, anywhere below its own, and it names one or more of the
+service's parts, once each. A mark doesn't travel with a borrowed text.
+
 ## The calendar
 The same file says which day is kept on each date. This is part of the example's calendar for 2027.
 

@@ -4,6 +4,10 @@ ribbons: red green gold
 service lauds: opening psalms reading responsory hymn antiphon benedictus antiphon our-father collect
 service vespers: opening psalms reading responsory hymn antiphon magnificat antiphon our-father collect blessing
 
+# Guests join in these, so they get the ribbons first.
+marked lauds: benedictus our-father
+marked vespers: magnificat our-father
+
 common ordinary
   lauds.opening       12: O God, come to my assistance
   lauds.benedictus    16-17

@@ -42,6 +42,10 @@ expect_exit 0 "$PROGRAM" cards "$abbey" 2027-01-01 2027-12-31
 expect_text out 'Monday 5 April 2027'
 expect_text out 'Eve of Saint Benedict'
 
+# No card of the year has a guest find the page of a marked part.
+grep -A 1 -E '\. (Benedictus|Magnificat|Our father)$' out > sung
+test "$(grep -c 'Go to the' sung)" = 1460
+
 sed 's/common monks < sunday/common monks < st-benedict/' "$abbey" > circle
 expect_exit 1 "$PROGRAM" card circle st-benedict lauds
 expect_text err 'st-benedict lauds.psalms: circular reference: st-benedict < monks < st-benedict'
