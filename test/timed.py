@@ -7,9 +7,9 @@ import time
 TIME_LIMIT = 30
 
 
-def run(lines, command, *operands, exit_code=0):
+def run(lines, command, *operands, exit_code=0, ribbons="red green gold blue white"):
     with open("ordo", "w") as file:
-        file.write("\n".join(["ribbons: red green gold blue white", *lines]))
+        file.write("\n".join([f"ribbons: {ribbons}", *lines]))
 
     start = time.monotonic()
     arguments = [os.environ["PROGRAM"], command, "ordo", *operands]
