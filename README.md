@@ -164,6 +164,8 @@ These hold for any entries that Python hands over, and for a card or a report be
   are read. That the card asks for each move just when its page is open is only tested.
 - A guest is only sent to a ribbon for a page that's more than one leaf away, and only has to find
   such a page by number if no ribbon lies there. That the ribbons were well placed is only tested.
+- Marks never change which pages a guest reads, or whether there's a card. That marked parts get the
+  ribbons first is only tested.
 - `check` finds every broken chain, for each part of each day's services and each line of a common.
   It leaves a common's nameless line to the days, unless it points to a part that's never listed. It
   finds nothing in a file where none of those chains is broken, no base is bad and no day is missing.
@@ -193,13 +195,16 @@ and prints 140 MB. It plans each day's service once, and 365 different ones of 5
 ## What's only tested
 - All of the Python, including reading the shorthand, and the command around the proved parts. Drawn
   files go from their text to what `card`, `trace` and `check` print, which is compared with a
-  model. They have two services, commons, titles, repeated parts, borrowing across services and
-  nameless lines.
+  model. They have two services, commons, titles, repeated parts, borrowing across services,
+  nameless lines and marks.
 - The printed words, by a simulated guest who obeys each sentence as they come to it, and the
   messages about bad references.
-- That the printed card leaves the fewest pages to find by number, then has the fewest moves, then
-  uses the fewest ribbons. It's compared with a search of all the plans in a book of 28 pages, with
-  omitted parts and as many ribbons as are of use. One service is tried with up to 42 ribbons.
+- That the printed card leaves the fewest marked pages to find by number, then the fewest pages, then
+  has the fewest moves, then uses the fewest ribbons. It's compared with a search of all the plans in
+  a book of 28 pages, with omitted parts and as many ribbons as are of use, with marks and without.
+  One service is tried with up to 42 ribbons.
+- That a marked page never has to be found while a ribbon serves only unmarked parts, in services of
+  up to 2,500 parts with 1,000 ribbons, and that the example's cards for 2027 have none to find.
 - That simple days read as they did with the old reader, and that `compare` would report a
   difference in any service of any day, which is tried with an old reader that's made to be wrong.
 - That long chains are quick. Each command is timed on 50,000 days that borrow from the day before.

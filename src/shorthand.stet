@@ -82,6 +82,9 @@ pub fn Ordo.has_day(self, name: Str) -> Bool { @entries.get(name) is some(entry)
 // The positions of a service's marked parts, each time that they come.
 pub fn Ordo.marked_steps(self, service: Str) -> List<Size> {
   require @services.has(service)
+  claim every step, part in @services[service] {
+    result.has(step) == @marked.has(Slot { service, part })
+  }
 
   var steps = List<Size>()
   for step, part in @services[service] {
