@@ -180,24 +180,6 @@ pub proof fn nameless_line_repeats(ordo: Ordo, start: Place, at: Int, slot: Slot
 pub proof fn marks_change_no_text(ordo: Ordo, marked: Set<Slot>, start: Place) {
   spec other = Ordo { ..ordo, marked }
   claim follow(other, start).wording() == follow(ordo, start).wording()
-
-  spec trail = follow(ordo, start)
-  spec other_trail = follow(other, start)
-  trail_is_true(ordo, start, trail)
-  trail_is_true(other, start, other_trail)
-  marks_change_no_walk(ordo, marked, Visit.at(start), trail.visits.size - 1)
-  marks_change_no_walk(ordo, marked, Visit.at(start), other_trail.visits.size - 1)
-  if trail.end is :found(_) {
-    one_text(ordo, Visit.at(start), trail.visits.size - 1, other_trail.visits.size - 1)
-  }
-}
-
-proof fn marks_change_no_walk(ordo: Ordo, marked: Set<Slot>, from: Visit, links: Int) {
-  claim walk(Ordo { ..ordo, marked }, from, links) == walk(ordo, from, links)
-
-  if links > 0 and next_visit(ordo, from) is some(next) {
-    marks_change_no_walk(ordo, marked, next, links - 1)
-  }
 }
 
 proof fn chain_is_walk(ordo: Ordo, start: Place, visits: [Visit], at: Int) {
