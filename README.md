@@ -148,49 +148,71 @@ A card that can't be made is left out, and reported on standard error, as in
 `ribbons: 2027-08-16 lauds: no day`.
 
 ## What's proved
-These hold for any entries that Python hands over, and for a card or a report before it's printed.
-- A card lists every part of the service, exactly in the abbey's order.
+The proofs begin once Python has read the file, and end before anything is put into words. So reading
+the shorthand, and all that's printed, are only tested.
+
+### Texts and references
+A part's chain is the references that lead to its text. It's broken if it's circular, or if one of
+them is missing.
 - A day's own text always overrides a borrowed one. Any other part gets the first text along the
-  chain of references that the monks wrote.
+  chain that the monks wrote.
 - A part that a day takes from the same day has just the text that the day's own card gives for the
   part that it points to. If either has none, so has the other.
-- Following a chain always ends. A reference that it calls missing really is, and a chain that it
-  calls circular really would go on forever, and is cut where it first closes a circle.
-- A service is refused a card exactly when one of its parts has such a chain, and the refusal has
-  the chain of each such part, and no other.
-- A card never uses more ribbons than the book has. That no two have the same name is only tested.
-- Each page turn and each ribbon brings the guest to the right page. A ribbon is only moved to a
-  page that's open at some time during the part, and a part's moves come in the order that its pages
-  are read. That the card asks for each move just when its page is open is only tested.
-- A guest is only sent to a ribbon for a page that's more than one leaf away, and only has to find
-  such a page by number if no ribbon lies there. That the ribbons were well placed is only tested.
-- Marks never change which pages a guest reads, or whether there's a card. That marked parts get the
-  ribbons first is only tested.
+- Following a chain always ends. A reference that's called missing really is. A chain that's called
+  circular really would go on forever, and is cut where it first closes a circle.
+- The quick way to find a text, which `card`, `cards`, `check` and `compare` use, always gives the
+  same answer as following the chain link by link, as `trace` does.
 - `check` finds every broken chain, for each part of each day's services and each line of a common.
-  It leaves a common's nameless line to the days, unless it points to a part that's never listed. It
-  finds nothing in a file where none of those chains is broken, no base is bad and no day is missing.
-  Telling whether a base is bad, and the report of missing days, are only tested.
-- `card`, `cards`, `check` and `compare` remember where each chain led, so as not to follow it again.
-  They always get the text that `trace` gets by following it link by link, or none if it's broken.
+  It leaves a common's nameless line to the days, unless it points to a part that's never listed.
+- `check` finds nothing in a file with no such broken chain, no bad base and no missing day. Telling
+  whether a base is bad, and the report of missing days, are only tested.
 
-These hold for the calendar. Finding the dates that a line falls on is only tested, and so is putting
-each date together from its winner and its evening.
-- Given each date's own lines, it has just the winner or the clash that the rules above give it.
-- A moved feast is never early, and outranks all the lines of the date that it wins. Its day has won
-  nothing from its first date until then, so it's kept once at most.
+### Cards
+- A card lists every part of the service, exactly in the abbey's order.
+- A service is refused a card exactly when one of its parts has a broken chain. The refusal gives
+  each such chain, and no other.
+- A card never uses more ribbons than the book has. That no two have the same name is only tested.
+- Each page turn and each ribbon brings the guest to the right page.
+- A ribbon is only moved to a page that's open at some time during the part, and a part's moves come
+  in the order that its pages are read. That the card asks for each move just when its page is open
+  is only tested.
+- A guest is only sent to a ribbon for a page that's more than one leaf away, and only has to find
+  such a page by number if no ribbon lies there.
+- Marks never change which pages a guest reads, or whether there's a card.
+
+It isn't proved that the ribbons are well placed, or that a marked part gets one. Both are tested.
+
+### The calendar
+- No date in the range is left out, and a date has the same day and evening in every range.
+- Each date has just the winner or the clash that "Which day is kept" gives it.
+- A moved feast is never early, and outranks all the lines of the date that it wins.
+- An outranked line is moved once at most, and not if its day has won a date in the meantime. Another
+  line for the same day can still win a later date, and then the feast is kept twice.
 - A winning line only gives its own day and its own eve, and only if they're real days. A clash, or a
   date that nothing wins, gives none.
 - An evening is taken just when the next date's winner, or a line in its clash, has an eve and
   outranks this date's winner or clash, if it has one.
-- No date in the range is left out, and a date has the same day and evening in every range.
 
+All but the first of these are about the steps that choose a winner, a day and an evening. What comes
+before and after those steps is only tested:
+- Finding the dates that a line falls on, and starting afresh at each New Year.
+- Putting each winner, evening and "moved from" against the right date.
+- That `cards` picks the right card for each date and service, with an eve's for just the `evening:`
+  services.
+
+### Crashes, time and memory
 The proofs don't rule out a crash. Arithmetic and indexes are checked at run time, and so are the
-page ranges that Python hands over. The planner's memory grows with the square of a service's parts,
-from 16 MB for 500 parts to over 1 GB for 5,000. `trace`, and the report of a broken chain, list
-every link, and with nameless lines a chain can pass the same bases for each day. If 1,100 days each
-have the day before as their base, and repeat its Vespers, `trace` takes 200 MB. For 3,000 it takes
-1.5 GB. `cards` lists a broken chain for each date, so a year of chains with 50,000 links takes 7 s
-and prints 140 MB. It plans each day's service once, and 365 different ones of 500 parts take 12 s.
+page ranges that Python hands over. Very large files can take a lot of time or memory:
+- Planning the ribbons takes memory that grows with the square of a service's parts, from 16 MB for
+  500 parts to over 1 GB for 5,000. `cards` plans each day's service once, and 365 different ones of
+  500 parts take 12 s.
+- `trace`, and the report of a broken chain, list every link, and with nameless lines a chain can pass
+  the same bases for each day. If 1,100 days each have the day before as their base, and repeat its
+  Vespers, `trace` takes 200 MB. For 3,000 it takes 1.5 GB.
+- `check` lists a broken chain for each part of each day. If 3,000 days of 96 parts each have the day
+  before as their base, and the first base is missing, it takes nearly 2 minutes and 7 GB.
+- `cards` lists a broken chain for each date, so a year of chains with 50,000 links takes 7 s and
+  prints 140 MB.
 
 ## What's only tested
 - All of the Python, including reading the shorthand, and the command around the proved parts. Drawn
@@ -207,8 +229,9 @@ and prints 140 MB. It plans each day's service once, and 365 different ones of 5
   up to 2,500 parts with 1,000 ribbons, and that the example's cards for 2027 have none to find.
 - That simple days read as they did with the old reader, and that `compare` would report a
   difference in any service of any day, which is tried with an old reader that's made to be wrong.
-- That long chains are quick. Each command is timed on 50,000 days that borrow from the day before.
-  `card`, `check` and `compare` are also timed on a chain of over a billion references among them.
+- That long chains are quick, unless many broken ones have to be printed. Each command is timed on
+  50,000 days that borrow from the day before. `card`, `check` and `compare` are also timed on a
+  chain of over a billion references among them.
 - The dates of Easter and Advent, in every year, and what `calendar` and `cards` print. Drawn
   calendars around one New Year are compared with a model, in several ranges, and each card with what
   `card` prints.
