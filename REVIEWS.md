@@ -34,3 +34,40 @@ These follow the rules as they're written, so they aren't bugs, but each could h
    chain whole, as the owner chose. Take eight services of 12 parts, and days that each have the day
    before as their base, with the first base misspelled. For 366 days it prints 43 MB in 1.4 s. For
    3,000 it prints 3.2 GB, and takes 107 s and 6.7 GB of memory. An abbey is unlikely to write that.
+
+## 2027-01-09, a second look at the same program
+**I found no bug.** I looked where the review above didn't, using the build from `stet release`.
+- The shipped folder, copied elsewhere, reached through a link and by PATH, in other time zones and
+  locales, with no environment, beside a stray ordo.py, and run 24 times at once. The cards were the
+  same. Without its Python folder, it says what's missing.
+- Signals, a pause, killing the Python process, closed streams, and slow readers of the cards and of
+  the errors. No run that was cut short exited with 0, and no process was left behind.
+- Services too long for a search of all plans: 1,500 of 15 to 150 parts, and 12 of 500 to 800, with up
+  to 40 ribbons. Each card could be obeyed, and matched a separately written planner in marked pages
+  to find, pages to find, moves and ribbons.
+- 40 drawn calendars of about 450 lines. `calendar` matched a fresh model on every date of 200 years.
+- 2,308 damaged copies of the example: lines joined or doubled, a word processor's dashes and spaces,
+  lost or misplaced punctuation, notes at a line's end, and the file cut short. Each was reported, or
+  made no visible change to a card, apart from 6 to 8 below.
+- Speed, on a litany of 2,500 parts, 7,000 feasts that move, a circle of 366 bases, and huge lines.
+
+### For the owner to decide
+The five above are still open. These follow the rules as they're written too.
+
+6. **A title swallows a line that's joined to it, and the guest gets the wrong page.** Under
+   `st-benedict`, lose one line break, to get `lauds.hymn 710-711: Inter aeternas lauds.antiphon 712`.
+   His Lauds then sends guests to Sunday's antiphon at page 110, and `check` finds nothing. The only
+   sign is the hymn's odd title. Should `check` report a title that has a listed SERVICE.PART in it?
+7. **A note after a title is printed for the guests.** `vespers.hymn 714-715: Gemma caelestis # ask
+   Br. Paul` puts "# ask Br. Paul" on the card. On a line with no title, such a note is refused.
+   NOTES.md says that a comment takes a whole line, but README.md doesn't. Should it be refused here?
+8. **A file that's cut short among its feasts still passes.** Without the example's last line, July 11,
+   2027 is a plain Sunday, and `check` and `calendar` exit with 0. Nothing marks the end of a file,
+   and nothing reports a day that the calendar never names. Should `check` list such days?
+9. **A feast that's moved earlier by hand is kept twice as well,** as in 2. Add
+   `on 2027-03-20: annunciation rank 7`, and it's kept on March 20 and on April 5, with exit code 0.
+10. **With nameless lines, one year's days are enough for the slowness in 5.** Take 365 days that each
+    have the day before as their base, and borrow their 12 parts of Lauds from its Vespers. The first
+    base is a common, whose Vespers repeats Lauds by nameless lines. If it has its Lauds, `check` takes
+    0.1 s. If not, `check` prints 1.3 GB, and takes 82 s and 2.7 GB of memory, and a year's `cards`
+    takes 66 s. It comes of printing each chain whole, and an abbey is unlikely to write it.
