@@ -1060,6 +1060,49 @@ test "whatever is marked, a moved feast gets no eve, and lines for one day clash
   expect_run(source, "calendar ordo 2027-03-25 2027-03-27", CommandResult { exit_code: 1, stdout })
 }
 
+const sunday_lauds = """
+  ribbons: red
+  service lauds: hymn antiphon
+  day sunday: Sunday
+    lauds.hymn 109
+    lauds.antiphon 110
+  """
+
+// Expects every command to refuse a file that has these lines from line 6 on.
+fn expect_unusable(lines: Str, message: Str) {
+  scenarios.run(main, autostart: false, files: [("ordo", "{sunday_lauds}\n{lines}\n")], () => {
+    for command in [
+      "card ordo st-benedict lauds",
+      "days ordo",
+      "trace ordo sunday lauds",
+      "check ordo",
+      "compare ordo",
+      "calendar ordo 2027-01-01 2027-01-01",
+      "cards ordo 2027-01-01 2027-01-01",
+    ] {
+      expect run_command(command) == refused(message)
+    }
+  })
+}
+
+test "a part's line that's joined to a part's title makes the file unusable" with scenarios {
+  lines = """
+    day st-benedict < sunday: Saint Benedict
+      lauds.hymn 710-711: Inter aeternas lauds.antiphon 712
+    """
+
+  expect_unusable(lines, "ordo:7: the title has lauds.antiphon in it: is a line break missing?")
+}
+
+test "a part's line that's joined to an entry's title makes the file unusable" with scenarios {
+  lines = """
+    day st-benedict < sunday: Saint Benedictlauds.hymn 710-711
+    lauds.antiphon 712
+    """
+
+  expect_unusable(lines, "ordo:6: the title has lauds.hymn in it: is a line break missing?")
+}
+
 // The rest goes from a drawn file's text to what the command prints, and compares that with the
 // model.
 
