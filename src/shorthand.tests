@@ -1,3 +1,5 @@
+import ./samples { Sample }
+
 test "each kind of line crosses from Python" {
   source = """
     ribbons: red green
@@ -94,4 +96,30 @@ test "a damaged calendar is either read or refused" (position: u8, inserted: Tex
   rest = valid_calendar[min(at + Int(removed) % 4, valid_calendar.size)..]
   store = Store.parse("{valid}\n{valid_calendar[..at]}{inserted}{rest}") catch Mistake(_) { return }
   expect not store.ordo().calendar.is_empty()
+}
+
+// The rest makes one slip in a drawn file, at each line where it can be made.
+
+// The position of the line that makes the file unusable, if one does.
+fn refused_at(lines: [Str]) -> Int? {
+  _ = Store.parse(lines.join("\n")) catch e {
+    return (e.line_number else panic("a line is bad")) - 1
+  }
+
+  none
+}
+
+// In a drawn file, just these lines are indented.
+fn is_part_line(line: Str) -> Bool { line.starts_with(" ") }
+
+test "a part's line is never lost in the line above it" (sample: Sample) {
+  source = sample.source()
+  lines = source.lines()
+  for at, line in lines {
+    if not is_part_line(line) { continue }
+    for gap in ["", " ", "\t"] {
+      joined = "{lines[at - 1]}{gap}{line.trim()}"
+      expect refused_at(lines[..at - 1] + [joined] + lines[at + 1..]) == at - 1
+    }
+  }
 }
