@@ -100,6 +100,18 @@ for as few of them as it can. A ribbon for each marked part of the service is al
 A service has one `marked` line at most, anywhere below its own, and it names one or more of the
 service's parts, once each. A mark doesn't travel with a borrowed text.
 
+### Slips that are caught
+A line that can't be read makes the whole file unusable. Every command then exits with 2, and gives
+the first bad line's number and what's wrong with it. So do these slips, which would change a card:
+- **A line that's joined to a title,** as in `lauds.hymn 710: Inter aeternas lauds.antiphon 712`. The
+  title of a part or an entry can't contain SERVICE.PART for any part that's listed above, even inside
+  a word. Case matters, and `Ps.109` is fine.
+
+No rule can catch every slip, so read the cards after a change. These can pass unnoticed:
+- A deleted heading, whose lines go to the entry above.
+- Other joined lines, such as a heading that's joined to a title, or any line joined to a comment.
+- A file that's cut short.
+
 ## The calendar
 The same file says which day is kept on each date. This is part of the example's calendar for 2027.
 

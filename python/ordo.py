@@ -6,6 +6,7 @@ import re
 import unicodedata
 from dataclasses import dataclass, field
 from datetime import date
+from itertools import pairwise
 from typing import NamedTuple
 
 # The command keeps a page number in a signed 64-bit integer.
@@ -116,6 +117,8 @@ class Store:
         self.entries = {}
         self.evening = []
         self.calendar = []
+        self._slots = set()
+        self._name_lengths = set()
         self._open_entry = None
 
         for number, line in enumerate(source.removeprefix("\ufeff").split("\n"), start=1):
@@ -166,6 +169,8 @@ class Store:
         if not parts:
             raise ShorthandError(f"the service {name} has no parts")
         self.services[name] = parts
+        self._slots.update(Slot(name, part) for part in parts)
+        self._name_lengths.update(map(len, [name, *parts]))
 
     def _require_service(self, service):
         if service not in self.services:
@@ -193,6 +198,7 @@ class Store:
         if name in self.entries:
             raise ShorthandError(f"{name} has two entries")
         self._open_entry = self.entries[name] = Entry(kind == "day", _title(title), base)
+        self._check_title(self._open_entry.title)
 
     def _add_part(self, slot, text):
         if self._open_entry is None:
@@ -202,7 +208,27 @@ class Store:
         self._require_part(slot.service, slot.part)
         if slot in self._open_entry.lines:
             raise ShorthandError(f"this entry already has {slot.service}.{slot.part}")
-        self._open_entry.lines[slot] = _line(slot, text)
+        line = self._open_entry.lines[slot] = _line(slot, text)
+        if isinstance(line, Printed):
+            self._check_title(line.title)
+
+    def _check_title(self, title):
+        # A line that's joined to a title would otherwise lose, silently, to a borrowed text.
+        if slots := self._slots_in(title):
+            service, part = max(slots, key=lambda slot: len(slot.service + slot.part))
+            raise ShorthandError(f"the title has {service}.{part} in it: is a line break missing?")
+
+    def _slots_in(self, title):
+        """The listed parts that the title has as SERVICE.PART, even inside a word.
+
+        It tries each length of name around each dot, since there may be thousands of names.
+        """
+        found = []
+        for before, after in pairwise(title.split(".")):
+            for service in (before[-length:] for length in self._name_lengths):
+                if service in self.services:
+                    found += [Slot(service, after[:length]) for length in self._name_lengths]
+        return [slot for slot in found if slot in self._slots]
 
     def _set_evening(self, services):
         if self.evening:

@@ -3,6 +3,7 @@
 import sys
 import unittest
 from datetime import date
+from itertools import product
 from pathlib import Path
 
 sys.dont_write_bytecode = True
@@ -123,6 +124,24 @@ class Storing(unittest.TestCase):
             ("# A comment\rlauds.hymn 2", "control character"),
         ]:
             self.assert_refused(BOOK + "day a\nlauds.psalms 1\n" + line, 5, words)
+
+    def test_a_title_is_refused_just_when_it_has_a_listed_part(self):
+        book = BOOK + "service sext: collect\nday a\n"
+        listed = ["lauds.psalms", "lauds.hymn", "sext.collect"]
+        for pieces in product(["lauds", "Lauds", "sext", ".", ".hymn", ".Hymn", ".collect", "x", " "], repeat=4):
+            title = "".join(pieces)
+            for line in [f"day b:{title}", f"common b < a: {title}", f"lauds.hymn 7: {title}"]:
+                if any(slot in title for slot in listed):
+                    self.assert_refused(book + line, 5, "is a line break missing")
+                else:
+                    Store(book + line)
+
+    def test_a_title_may_have_a_part_that_is_only_listed_below(self):
+        store = Store(BOOK + "day a: sext.hymn\nservice sext: hymn")
+        self.assertEqual(store.entries["a"].title, "sext.hymn")
+
+    def test_a_joined_part_is_named_in_full(self):
+        self.assert_refused("service lauds: psalm psalm-2\nday a: A lauds.psalm-2 7", 2, "has lauds.psalm-2 in it")
 
     def test_a_mistake_in_the_marks_is_refused(self):
         self.assert_refused(BOOK + "marked lauds: hymn\nmarked lauds: psalms", 4, "marks of lauds are listed twice")
