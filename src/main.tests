@@ -1072,7 +1072,7 @@ const sunday_lauds = """
 fn expect_unusable(lines: Str, message: Str) {
   scenarios.run(main, autostart: false, files: [("ordo", "{sunday_lauds}\n{lines}\n")], () => {
     for command in [
-      "card ordo st-benedict lauds",
+      "card ordo sunday lauds",
       "days ordo",
       "trace ordo sunday lauds",
       "check ordo",
@@ -1101,6 +1101,18 @@ test "a part's line that's joined to an entry's title makes the file unusable" w
     """
 
   expect_unusable(lines, "ordo:6: the title has lauds.hymn in it: is a line break missing?")
+}
+
+test "a part's line under a commented heading makes the file unusable" with scenarios {
+  lines = """
+    day easter-week < sunday: In the Octave
+
+    # day low-sunday < sunday: Second Sunday of Easter
+    # Its own antiphon.
+      lauds.antiphon 545
+    """
+
+  expect_unusable(lines, "ordo:10: this part is under a commented heading, '# day low-sunday'")
 }
 
 // The rest goes from a drawn file's text to what the command prints, and compares that with the
