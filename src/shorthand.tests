@@ -123,3 +123,30 @@ test "a part's line is never lost in the line above it" (sample: Sample) {
     }
   }
 }
+
+test "commenting out the top of an entry never changes another entry" (sample: Sample) {
+  source = sample.source()
+  lines = source.lines()
+  entries = Store.parse(source).ordo().entries
+  for start, heading in lines {
+    ["day" | "common", word, ..] = heading.words().list() else continue
+    others = entries.filter((name, _) => name != word.trim_suffix(":"))
+    end = start
+      + 1
+      + (lines[start + 1..].find_where(line => not is_part_line(line)) else lines.size - start - 1)
+
+    // None of the lines in between opens an entry.
+    between: List<Str> = ["", "# A comment.", "on monday: a"]
+    for rest in start + 1..=end {
+      for mark in ["#", "# ", "\t## #\t"] {
+        commented = lines[start..rest].map(line => "{mark}{line}").join("\n")
+        slipped = lines[..start] + [commented] + between + lines[rest..]
+        if rest < end {
+          expect refused_at(slipped) == rest + between.size
+        } else {
+          expect Store.parse(slipped.join("\n")).ordo().entries == others
+        }
+      }
+    }
+  }
+}
