@@ -24,7 +24,8 @@
 13. I never have to find a marked part's page so that an unmarked part can have a ribbon.
 14. Marks never change which pages I read, and a file without marks gives the same output as it did
     before there were marks.
-15. A listed part's line that's joined to a title is always reported, and never changes a card.
+15. A listed part's line that's joined to a title, or left under a commented heading, is always
+    reported, and never changes a card.
 
 ## Other rules
 - Even pages are on the left, and two facing pages share a ribbon.

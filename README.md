@@ -106,6 +106,10 @@ the first bad line's number and what's wrong with it. So do these slips, which w
 - **A line that's joined to a title,** as in `lauds.hymn 710: Inter aeternas lauds.antiphon 712`. The
   title of a part or an entry can't contain SERVICE.PART for any part that's listed above, even inside
   a word. Case matters, and `Ps.109` is fine.
+- **A part's line under a commented heading.** A comment that has the form of a `day` or `common`
+  heading, after its leading `#`s and spaces, ends the entry above. No part's line may follow until
+  the next real heading. `# common texts` has that form, so it counts as a heading. Other comments are
+  fine, and so is an entry that's commented out whole.
 
 No rule can catch every slip, so read the cards after a change. These can pass unnoticed:
 - A deleted heading, whose lines go to the entry above.

@@ -19,6 +19,7 @@ RIBBONS = re.compile(r"ribbons\s*:(.*)")
 SERVICE = re.compile(rf"service\s+({NAME})\s*:(.*)")
 MARKED = re.compile(rf"marked\s+({NAME})\s*:(.*)")
 HEADING = re.compile(rf"(day|common)\s+({NAME})(?:\s*<\s*({NAME}))?(?:\s*:(.*))?")
+COMMENTED_HEADING = re.compile(rf"#[#\s]*{HEADING.pattern}")
 PART = re.compile(rf"({NAME})\.({NAME})(?![\w-])\s*(.*)")
 PAGES = re.compile(r"([0-9]+)(?:-([0-9]+))?(?:\s*:(.*))?")
 REFERENCE = re.compile(rf"<\s*({NAME})(?:\s+({NAME})\.({NAME}))?")
@@ -120,6 +121,7 @@ class Store:
         self._slots = set()
         self._name_lengths = set()
         self._open_entry = None
+        self._why_no_entry = "a part has to come under a day or a common"
 
         for number, line in enumerate(source.removeprefix("\ufeff").split("\n"), start=1):
             try:
@@ -137,9 +139,12 @@ class Store:
         if any(unicodedata.category(c) in ("Cc", "Zl", "Zp") for c in line.replace("\t", " ")):
             raise ShorthandError("the line has a control character")
 
-        if not line or line.startswith("#"):
+        if match := COMMENTED_HEADING.fullmatch(line):
+            self._open_entry = None
+            self._why_no_entry = f"this part is under a commented heading, '# {match[1]} {match[2]}'"
+        elif not line or line.startswith("#"):
             return
-        if match := PART.fullmatch(line):
+        elif match := PART.fullmatch(line):
             self._add_part(Slot(match[1], match[2]), match[3])
         elif match := HEADING.fullmatch(line):
             self._add_entry(*match.groups())
@@ -202,7 +207,7 @@ class Store:
 
     def _add_part(self, slot, text):
         if self._open_entry is None:
-            raise ShorthandError("a part has to come under a day or a common")
+            raise ShorthandError(self._why_no_entry)
 
         # A misspelled part would otherwise lose, silently, to the text that it was meant to replace.
         self._require_part(slot.service, slot.part)

@@ -143,6 +143,15 @@ class Storing(unittest.TestCase):
     def test_a_joined_part_is_named_in_full(self):
         self.assert_refused("service lauds: psalm psalm-2\nday a: A lauds.psalm-2 7", 2, "has lauds.psalm-2 in it")
 
+    def test_a_comment_in_the_form_of_a_heading_ends_the_entry(self):
+        for comment in ["#day b", "# # day\tb<a:", "#\u00a0common b < a: B # old", "# common texts", "# day off: no Lauds"]:
+            self.assert_refused(BOOK + f"day a\n{comment}\nmarked lauds: hymn\nlauds.hymn 7", 6, "commented heading")
+
+    def test_no_other_comment_ends_the_entry(self):
+        for comment in ["#", "# day", "# Day b", "# days b", "# day of rest", "# the day b", "# day b <", "# lauds.hymn 8"]:
+            store = Store(BOOK + f"day a\n{comment}\nlauds.hymn 7")
+            self.assertEqual(store.entries["a"].lines, {HYMN: Printed(7, 7)})
+
     def test_a_mistake_in_the_marks_is_refused(self):
         self.assert_refused(BOOK + "marked lauds: hymn\nmarked lauds: psalms", 4, "marks of lauds are listed twice")
         for line, words in [
