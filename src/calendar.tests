@@ -59,6 +59,36 @@ test "a waiting line that outranks a tie leaves no clash" {
   expect kept_in_march(lines, 3) == ["a", "b, moved from 2027-03-01", "d, moved from 2027-03-02"]
 }
 
+test "a day that's placed by hand still wins where another of its lines is highest" {
+  expect kept_in_march("on 03-01: a moves\non 2027-03-03: a", 3) == ["a", "no day", "a"]
+}
+
+test "a single date that's tied places nothing, even with a line for the same day" {
+  lines = "on 03-01: b rank 9\non 03-01: a moves\non 2027-03-03: a\non 03-03: a"
+  expect kept_in_march(lines, 3) == ["b", "a, moved from 2027-03-01", "clash of a, a"]
+}
+
+// The line for `a` on March 1 is outranked, and `c` waits to take March 2.
+const held_up = "on 03-01: b rank 9\non 03-01: c rank 5 moves\non 03-01: a rank 2 moves"
+
+test "if a waiting feast takes the date that's chosen by hand, only that line can wait" {
+  expect kept_in_march("{held_up}\non 2027-03-02: a rank 1", 4)[1..]
+    == ["c, moved from 2027-03-01", "no day", "no day"]
+  expect kept_in_march("{held_up}\non 2027-03-02: a rank 1 moves", 4)[1..]
+    == ["c, moved from 2027-03-01", "a, moved from 2027-03-02", "no day"]
+}
+
+test "if two lines place a day by hand, neither waits" {
+  expect kept_in_march("{held_up}\non 2027-03-02: a moves\non 2027-03-04: a moves", 5)[1..]
+    == ["c, moved from 2027-03-01", "no day", "a", "no day"]
+}
+
+test "a day that's placed by hand on a year's last date moves again the next year" {
+  lines = "on 01-01: b rank 9\non 01-01: a moves\non 2027-12-31: a"
+  expect kept_by(lines, "2027-01-01", "2027-01-02") == ["b", "no day"]
+  expect kept_by(lines, "2027-12-31", "2028-01-02") == ["a", "b", "a, moved from 2028-01-01"]
+}
+
 test "a missing day still competes, and moves" {
   expect kept_in_march("on 03-01: x rank 9\non 03-01: y rank 1 moves\non 03-02: a", 2)
     == ["missing day x", "missing day y, moved from 2027-03-01"]

@@ -1115,6 +1115,68 @@ test "a part's line under a commented heading makes the file unusable" with scen
   expect_unusable(lines, "ordo:10: this part is under a commented heading, '# day low-sunday'")
 }
 
+const holy_week_feasts = """
+  ribbons: red
+  service vespers: hymn
+  evening: vespers
+  day feria
+    vespers.hymn 5
+  day sunday < feria
+  day holy < feria
+  day annunciation < feria
+  day annunciation-eve < feria
+  day patron < feria
+  day founder < feria
+  {weekdays}
+  on easter-3: holy rank 9
+  on 03-25: annunciation rank 7 moves
+  on 03-25: patron rank 6 moves
+  on 03-25: founder rank 5 moves
+  """
+
+test "a feast that's placed by hand, later or earlier, isn't also moved" with scenarios {
+  source = """
+    {holy_week_feasts}
+    on 2027-03-27: annunciation rank 7 eve annunciation-eve
+    on 2027-03-23: patron rank 6
+    """
+
+  stdout = """
+    2027-03-23 Tue patron
+    2027-03-24 Wed feria
+    2027-03-25 Thu holy
+    2027-03-26 Fri founder, moved from 2027-03-25; evening: annunciation-eve
+    2027-03-27 Sat annunciation
+    2027-03-28 Sun sunday
+    2027-03-29 Mon feria
+
+    """
+
+  expect_run(source, "calendar ordo 2027-03-23 2027-03-29", CommandResult { stdout })
+}
+
+test "an outranked line, another year's or a yearly one places nothing by hand" with scenarios {
+  source = """
+    {holy_week_feasts}
+    on 2027-03-28: annunciation rank 3
+    on 2028-03-23: patron rank 6
+    on 03-23: founder rank 5
+    """
+
+  stdout = """
+    2027-03-23 Tue founder
+    2027-03-24 Wed feria
+    2027-03-25 Thu holy
+    2027-03-26 Fri annunciation, moved from 2027-03-25
+    2027-03-27 Sat patron, moved from 2027-03-25
+    2027-03-28 Sun founder, moved from 2027-03-25
+    2027-03-29 Mon feria
+
+    """
+
+  expect_run(source, "calendar ordo 2027-03-23 2027-03-29", CommandResult { stdout })
+}
+
 // The rest goes from a drawn file's text to what the command prints, and compares that with the
 // model.
 

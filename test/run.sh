@@ -51,6 +51,14 @@ expect_exit 1 "$PROGRAM" card circle st-benedict lauds
 expect_text err 'st-benedict lauds.psalms: circular reference: st-benedict < monks < st-benedict'
 test ! -s out
 
+# A feast that's moved by hand, later or earlier, is kept on that date alone.
+for date in 2027-04-06 2027-03-20; do
+  { cat "$abbey"; echo "on $date: annunciation rank 7"; } > by-hand
+  expect_exit 0 "$PROGRAM" calendar by-hand 2027-01-01 2027-12-31
+  expect_text out '2027-04-05 Mon monday'
+  test "$(grep annunciation out | cut -d ' ' -f 1)" = "$date"
+done
+
 expect_exit 2 "$PROGRAM" days missing
 expect_text err 'no such file or folder'
 
