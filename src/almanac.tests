@@ -60,6 +60,19 @@ pub fn Almanac.lines(self) -> Text {
 // The lines that are highest on a date. There's one if it was won, and several in a clash.
 data Top { drafts: List<Draft>, rank: Int, moved_from: Date? }
 
+// Whether another line than the one at this position places its day by hand in the year.
+fn Almanac.is_placed_by_another(self, at: Size, year: Int) -> Bool {
+  for other, placer in @drafts {
+    date = shifted(placer.shift)
+    if other == at or placer.form is not :single or date.year != year { continue }
+    names = Form.all.flat_map(form => spellings(form, date))
+    as_high = @drafts.count(draft => names.has(draft.when()) and draft.rank >= placer.rank)
+    if placer.day == @drafts[at].day and as_high == 1 { return true }
+  }
+
+  false
+}
+
 // Goes through every date from January 1, 2032 to the one after the last shift.
 fn Almanac.tops(self) -> Map<Date, Top> {
   whens = @drafts.map(draft => draft.when())
@@ -69,7 +82,8 @@ fn Almanac.tops(self) -> Map<Date, Top> {
     names = Form.all.flat_map(form => spellings(form, date))
     var own = List<Draft>()
     for at, draft in @drafts {
-      if names.has(whens[at]) { own.push(draft) }
+      if not names.has(whens[at]) { continue }
+      own.push(Draft { ..draft, moves: draft.moves and not @is_placed_by_another(at, date.year) })
     }
 
     var top = Top {
@@ -143,6 +157,24 @@ pub fn Almanac.filled(self) -> Almanac {
 // Few drawn lines compete. This puts them all on four dates, two on each side of New Year.
 pub fn Almanac.crowded(self) -> Almanac {
   Almanac { drafts: @drafts.map(draft => Draft { ..draft, shift: [1, 2, 6, 7][draft.shift % 4] }) }
+}
+
+// Few drawn feasts are both outranked and placed by hand. This holds up `a` and `b` once in each
+// year, and gives the drawn lines to those two days, mostly for single dates.
+pub fn Almanac.by_hand(self) -> Almanac {
+  var drafts = @drafts.first_items(10).map(draft => Draft {
+    ..draft,
+    form: if draft.form is :yearly { :yearly } else { :single },
+    day: Name.all[Int(draft.day) % 2],
+  })
+
+  for shift in [1, 7] {
+    for (day, rank) in [(Name.a, 1), (:b, 2), (:c, 3)] {
+      drafts.push(Draft { form: :yearly, shift, day, rank, moves: true, eve: none })
+    }
+  }
+
+  Almanac { drafts }
 }
 
 // As in "Monday 5 April 2027".

@@ -140,7 +140,7 @@ test "a drawn calendar's dates are as the model says, in any range" (
   one: Shift,
   other: Shift,
 ) {
-  for sample in [drawn, drawn.filled(), drawn.crowded()] {
+  for sample in [drawn, drawn.filled(), drawn.crowded(), drawn.by_hand()] {
     ordo = with_calendar(sample.lines())
     all = between(ordo, shifted(0), shifted(13))
     expect all.map(kept => kept.date) == shifted(0).through(shifted(13))

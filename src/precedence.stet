@@ -32,10 +32,24 @@ spec fn has_to_wait(rules: [Rule], lines: [Size], outcome: Outcome, line: Size) 
   lines.has(line) and line < rules.size and rules[line].moves and is_outranked
 }
 
+// Whether a line is for a single date, and outranks all that date's other own lines.
+spec fn places_by_hand(rules: [Rule], own: [List<Size>], line: Size) -> Bool {
+  line < rules.size
+    and rules[line].when is :single(_)
+    and any lines in own { is_fair_contest(rules, lines, :won(line, moved_from: none)) }
+}
+
+spec fn is_placed_by_another(rules: [Rule], own: [List<Size>], line: Size) -> Bool {
+  line < rules.size and any other: Size {
+    other != line and places_by_hand(rules, own, other) and rules[other].day == rules[line].day
+  }
+}
+
 // Whether a line is still waiting, after the dates that had these outcomes.
 spec fn is_waiting(rules: [Rule], own: [List<Size>], past: [Outcome], waiting: Waiting) -> Bool {
   waiting.date < past.size <= own.size
     and has_to_wait(rules, own[waiting.date], past[waiting.date], waiting.line)
+    and not is_placed_by_another(rules, own, waiting.line)
     and every date in waiting.date..past.size { not keeps_day_of(rules, past[date], waiting.line) }
 }
 
@@ -120,6 +134,20 @@ pub fn decide(rules: [Rule], own: [List<Size>]) -> List<Outcome> {
   claim every date, outcome in result {
     if outcome is :won(line, some(first)) {
       every earlier in first..date { not keeps_day_of(rules, result[earlier], line) }
+    }
+  }
+
+  // A feast that's placed by hand is never moved by another of its lines.
+  claim every outcome in result {
+    if outcome is :won(line, some(_)) { not is_placed_by_another(rules, own, line) }
+  }
+
+  // So one that's kept on a date that the monks chose isn't kept again as a moved feast.
+  claim every kept in result {
+    every moved in result {
+      if kept is :won(chosen, none) and moved is :won(line, some(_)) and line != chosen {
+        not (rules[chosen].when is :single(_) and rules[chosen].day == rules[line].day)
+      }
     }
   }
 
