@@ -26,6 +26,7 @@
     before there were marks.
 15. A listed part's line that's joined to a title, or left under a commented heading, is always
     reported, and never changes a card.
+16. A feast that I've placed by hand is never also moved by another of its lines that year.
 
 ## Other rules
 - Even pages are on the left, and two facing pages share a ribbon.
@@ -73,7 +74,9 @@
   If a waiting line outranks a tie, there's no clash, and the tied lines are dropped or wait.
 - A line that crosses New Year belongs to the year where it lands, so it may come twice in a year, or
   not at all. Each time that it's outranked, it waits until that year ends.
+- If two lines place the same day by hand in one year, each stops the other from waiting.
 - Taking an evening isn't winning a date, so it doesn't stop a line of the eve's day from waiting.
-- A missing day moves, and has its eve, like any other. `check` prints its WHEN as it was written.
+- A missing day moves, is placed by hand and has its eve, like any other. `check` prints its WHEN as
+  it was written.
 - `calendar` doesn't look at references. `cards` reports a bad one as `card` does, after the date
   and the service. It still prints an eve's cards on a date that has no day, or a clash.

@@ -143,6 +143,12 @@ below its services and above any `eve`. WHEN is one of these:
   rank, then earliest date, then the file's order.
 - A line stops waiting once its day wins a date, even by another line on its first date, or when the
   year ends.
+- A single-date line that outranks all its date's other own lines places its day by hand. In that
+  year, no other line for that day waits. They still win where they're highest, and are dropped where
+  they're outranked. So `on 2027-04-06: annunciation rank 7` keeps the example's feast on April 6 alone.
+- If a higher waiting feast takes the date of such a line, it's dropped or waits like any other. If
+  it's dropped, the feast may not be kept that year. A single-date line that's tied or outranked among
+  its date's own lines places nothing, and nor does any other kind of line.
 - A winner's `eve` takes the `evening:` services of the date before, if that date's winner or clash
   has a lower rank, or it has neither. If a line in a clash would take the evening, the evening has
   that clash too. A moved feast always follows an equal or higher rank, so it gets no eve.
@@ -203,7 +209,8 @@ It isn't proved that the ribbons are well placed, or that a marked part gets one
 - Each date has just the winner or the clash that "Which day is kept" gives it.
 - A moved feast is never early, and outranks all the lines of the date that it wins.
 - An outranked line is moved once at most, and not if its day has won a date in the meantime. Another
-  line for the same day can still win a later date, and then the feast is kept twice.
+  line for the same day can still win another date, and then the feast is kept twice.
+- A feast that's placed by hand is never moved by another of its lines, before or after its date.
 - A winning line only gives its own day and its own eve, and only if they're real days. A clash, or a
   date that nothing wins, gives none.
 - An evening is taken just when the next date's winner, or a line in its clash, has an eve and

@@ -118,6 +118,48 @@ fn decide_date(rules: [Rule], lines: [Size], queue: [Waiting]) -> Outcome {
   contest(rules, lines)
 }
 
+// The lines that place their days by hand.
+fn placing_lines(rules: [Rule], own: [List<Size>]) -> List<Size> {
+  claim every line: Size { result.has(line) == places_by_hand(rules, own, line) }
+
+  var placing = List<Size>()
+  for lines in own {
+    if contest(rules, lines) is :won(line, _) and rules[line].when is :single(_) {
+      placing.push(line)
+    }
+  }
+
+  placing
+}
+
+// Each date's own lines that wait if they're outranked.
+fn movable_lines(rules: [Rule], own: [List<Size>]) -> List<List<Size>> {
+  claim result.size == own.size
+  claim every date, lines in own {
+    every line: Size {
+      result[date].has(line)
+        == (lines.has(line) and rules[line].moves and not is_placed_by_another(rules, own, line))
+    }
+  }
+
+  placing = placing_lines(rules, own).group_by(line => rules[line].day)
+  prove every line: Size {
+    if places_by_hand(rules, own, line) {
+      placing.has(rules[line].day) and placing[rules[line].day].has(line)
+    }
+  }
+
+  prove every day, placers in placing {
+    every line in placers { places_by_hand(rules, own, line) and rules[line].day == day }
+  }
+
+  own.map(lines => lines.filter(line => {
+    if not rules[line].moves { return false }
+    placers = placing.get(rules[line].day) else return true
+    placers.all(placer => placer == line)
+  }))
+}
+
 // `own` has each date's own lines, from January 1 on. Nothing waits from the year before.
 pub fn decide(rules: [Rule], own: [List<Size>]) -> List<Outcome> {
   claim result.size == own.size
@@ -151,6 +193,7 @@ pub fn decide(rules: [Rule], own: [List<Size>]) -> List<Outcome> {
     }
   }
 
+  movable = movable_lines(rules, own)
   var outcomes = List<Outcome>(), queue = List<Waiting>()
   for date, lines in own {
     invariant outcomes.size == date
@@ -160,7 +203,7 @@ pub fn decide(rules: [Rule], own: [List<Size>]) -> List<Outcome> {
 
     outcome = decide_date(rules, lines, queue)
     if outcome.rank(rules) is some(rank) {
-      outranked = lines.filter(line => rules[line].moves and rules[line].rank < rank)
+      outranked = movable[date].filter(line => rules[line].rank < rank)
       queue.append(outranked.map(line => Waiting { line, date }))
     }
 

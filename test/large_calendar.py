@@ -50,3 +50,7 @@ assert run(singles, "cards", *ALL).count("\f") == len(dates) - 1
 
 waiting = [f"on easter{random.randint(-365, 365):+}: feast{n} moves" for n in range(1000)]
 assert run([*plain, *(f"{line} rank 1" for line in ferias), *waiting], "calendar", *ALL).count("feria") == len(dates)
+
+# One day is placed by hand on every date, and each time outranks a line of its own that moves.
+placed = [*plain, *(f"on {each}: feria rank 1" for each in dates), *(f"{line} moves" for line in ferias)]
+assert run(placed, "calendar", *ALL).count("feria\n") == len(dates)
