@@ -1177,6 +1177,41 @@ test "an outranked line, another year's or a yearly one places nothing by hand" 
   expect_run(source, "calendar ordo 2027-03-23 2027-03-29", CommandResult { stdout })
 }
 
+test "a note after a part's or an entry's title makes the file unusable" with scenarios {
+  (lines, number) = each(
+    ("day st-benedict < sunday\n  lauds.hymn 714-715: Gemma caelestis # ask Br. Paul", 7),
+    ("day st-benedict < sunday: Saint Benedict #ask Br. Paul", 6),
+  )
+
+  expect_unusable(lines, "ordo:{number}: the title has a note in it: a comment takes a whole line")
+}
+
+test "ordinary titles and comments aren't taken for slips" with scenarios {
+  source = """
+    {sunday_lauds}
+    # day old-feast < sunday: No longer kept
+    #   lauds.hymn 600
+    day st-benedict < sunday: St.Benedict
+      # day of the abbey's founding
+      # lauds.hymn 700
+      lauds.hymn 710: Hymn #42
+      lauds.antiphon 712: Ps.109, Tone in F#
+    """
+
+  stdout = """
+    St.Benedict
+    Lauds
+
+    1. Hymn: Hymn #42
+       Begin on page 710.
+    2. Antiphon: Ps.109, Tone in F#
+       Turn the page, to 712.
+
+    """
+
+  expect_run(source, "card ordo st-benedict lauds", CommandResult { stdout })
+}
+
 // The rest goes from a drawn file's text to what the command prints, and compares that with the
 // model.
 
