@@ -150,3 +150,15 @@ test "commenting out the top of an entry never changes another entry" (sample: S
     }
   }
 }
+
+test "a note at the end of any line is refused, so no guest reads it" (sample: Sample, note: Text) {
+  source = sample.source() + "evening: vespers\non monday: a"
+  lines = source.lines()
+  opening = if note.bytes.first() is some('0'..='9') { "# " } else { "#" }
+  for at, line in lines {
+    for gap in [" ", "\t"] {
+      noted = "{line}{gap}{opening}{note}"
+      expect refused_at(lines[..at] + [noted] + lines[at + 1..]) == at
+    }
+  }
+}
