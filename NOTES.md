@@ -61,7 +61,7 @@
 - A reference to a part or a service that's never listed is a missing reference.
 - A service has to be listed above any line for one of its parts. Entries may come in any order.
 - Names are letters, digits, hyphens and underscores, with no combining marks, and case matters. On
-  a card, a hyphen in a name becomes a space, except in a ribbon's. A comment takes a whole line.
+  a card, a hyphen in a name becomes a space, except in a ribbon's.
 - A day is simple if each of its texts is at most one reference away. `compare` expects the old
   reader to match on every such text, on any day, and to have no answer for the others.
 - The old reader takes a nameless line as naming the entry where it's written.

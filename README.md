@@ -110,11 +110,15 @@ the first bad line's number and what's wrong with it. So do these slips, which w
   heading, after its leading `#`s and spaces, ends the entry above. No part's line may follow until
   the next real heading. `# common texts` has that form, so it counts as a heading. Other comments are
   fine, and so is an entry that's commented out whole.
+- **A note after a title,** as in `vespers.hymn 714: Gemma caelestis # ask Br. Paul`. A comment takes a
+  whole line. No word in the title of a part or an entry may begin with `#`, unless a digit 0 to 9
+  comes next. `Hymn #42` and `Tone in F#` are fine.
 
 No rule can catch every slip, so read the cards after a change. These can pass unnoticed:
 - A deleted heading, whose lines go to the entry above.
 - Other joined lines, such as a heading that's joined to a title, or any line joined to a comment.
 - A file that's cut short.
+- A note that begins with a digit, or touches the title, as in `Gemma #2 or 3?` or `Gemma# ask`.
 
 ## The calendar
 The same file says which day is kept on each date. This is part of the example's calendar for 2027.

@@ -22,6 +22,7 @@ HEADING = re.compile(rf"(day|common)\s+({NAME})(?:\s*<\s*({NAME}))?(?:\s*:(.*))?
 COMMENTED_HEADING = re.compile(rf"#[#\s]*{HEADING.pattern}")
 PART = re.compile(rf"({NAME})\.({NAME})(?![\w-])\s*(.*)")
 PAGES = re.compile(r"([0-9]+)(?:-([0-9]+))?(?:\s*:(.*))?")
+NOTE = re.compile(r"(?<!\S)#(?![0-9])")
 REFERENCE = re.compile(rf"<\s*({NAME})(?:\s+({NAME})\.({NAME}))?")
 NAMELESS = re.compile(rf"<\s*({NAME})\.({NAME})")
 EVENING = re.compile(r"evening\s*:(.*)")
@@ -218,6 +219,9 @@ class Store:
             self._check_title(line.title)
 
     def _check_title(self, title):
+        if NOTE.search(title):
+            raise ShorthandError("the title has a note in it: a comment takes a whole line")
+
         # A line that's joined to a title would otherwise lose, silently, to a borrowed text.
         if slots := self._slots_in(title):
             service, part = max(slots, key=lambda slot: len(slot.service + slot.part))

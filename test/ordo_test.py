@@ -143,6 +143,13 @@ class Storing(unittest.TestCase):
     def test_a_joined_part_is_named_in_full(self):
         self.assert_refused("service lauds: psalm psalm-2\nday a: A lauds.psalm-2 7", 2, "has lauds.psalm-2 in it")
 
+    def test_a_word_of_a_title_may_only_begin_with_a_hash_before_a_digit(self):
+        for start in ["day b:", "common b: ", "lauds.hymn 7:"]:
+            for title in ["#", "#a", "A #", "A\u00a0#a", "A # 42", "A ##42", "A #٤٢", "#1 #a", "A # see lauds.psalms"]:
+                self.assert_refused(BOOK + f"day a\n{start}{title}", 4, "a comment takes a whole line")
+            for title in ["#0", "Hymn #42", "#9a", "Tone in F#", "F# minor", "A#a", "(#a)"]:
+                Store(BOOK + f"day a\n{start}{title}")
+
     def test_a_comment_in_the_form_of_a_heading_ends_the_entry(self):
         for comment in ["#day b", "# # day\tb<a:", "#\u00a0common b < a: B # old", "# common texts", "# day off: no Lauds"]:
             self.assert_refused(BOOK + f"day a\n{comment}\nmarked lauds: hymn\nlauds.hymn 7", 6, "commented heading")
