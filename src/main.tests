@@ -1212,6 +1212,11 @@ test "ordinary titles and comments aren't taken for slips" with scenarios {
   expect_run(source, "card ordo st-benedict lauds", CommandResult { stdout })
 }
 
+test "the hint for a slip in a line of marks lists that kind of line too" with scenarios {
+  kinds = "ribbons, a service, marked, a day, a common, SERVICE.PART, evening or 'on WHEN: DAY'"
+  expect_unusable("marked lauds antiphon", "ordo:6: expected {kinds}")
+}
+
 // The rest goes from a drawn file's text to what the command prints, and compares that with the
 // model.
 
