@@ -7,7 +7,8 @@ from itertools import product
 from pathlib import Path
 
 sys.dont_write_bytecode = True
-sys.path.insert(0, str(Path(__file__).resolve().parent.parent / "python"))
+PROJECT = Path(__file__).resolve().parent.parent
+sys.path.insert(0, str(PROJECT / "python"))
 
 from ordo import Entry, Movable, Omitted, Printed, Reference, Rule, ShorthandError, Slot, Store, Weekly, Yearly
 
@@ -158,6 +159,13 @@ class Storing(unittest.TestCase):
         for comment in ["#", "# day", "# Day b", "# days b", "# day of rest", "# the day b", "# day b <", "# lauds.hymn 8"]:
             store = Store(BOOK + f"day a\n{comment}\nlauds.hymn 7")
             self.assertEqual(store.entries["a"].lines, {HYMN: Printed(7, 7)})
+
+    def test_the_hint_for_an_unreadable_line_lists_each_kind_that_the_example_has(self):
+        lines = (PROJECT / "examples" / "abbey.ordo").read_text(encoding="utf-8").splitlines()
+        first_words = {line.split()[0].removesuffix(":") for line in lines if line.strip()} - {"#"}
+        for word in first_words:
+            kind = "SERVICE.PART" if "." in word else word
+            self.assert_refused(f"{word.replace('.', ' ')} ?", 1, rf"^expected .*\b{kind}\b")
 
     def test_a_mistake_in_the_marks_is_refused(self):
         self.assert_refused(BOOK + "marked lauds: hymn\nmarked lauds: psalms", 4, "marks of lauds are listed twice")
