@@ -22,8 +22,7 @@
 11. A moved feast is kept once at most, never early, and never displaces an equal or higher rank.
 12. A year's cards take only seconds.
 13. I never have to find a marked part's page so that an unmarked part can have a ribbon.
-14. Marks never change which pages I read, and a file without marks gives the same output as it did
-    before there were marks.
+14. Marks never change which pages I read, and have no effect on a file that has none.
 15. A listed part's line that's joined to a title, or left under a commented heading, is always
     reported, and never changes a card.
 16. A feast that I've placed by hand is never also moved by another of its lines that year.
@@ -37,7 +36,7 @@
 - With too few ribbons for the marks, a marked part counts each time that its page has to be found.
   The order of the names in a `marked` line doesn't matter.
 - A `marked` line doesn't end the entry that it's written under. A bad one makes the file unusable.
-- The message for a line that can't be read doesn't mention `marked`, because of rule 14.
+- The message for a line of no known kind lists every kind, `marked` too.
 - Ribbons are handed out in the order that the file lists them. `ribbons:` alone means none.
 - A line that borrows, named or nameless, counts as one reference and overrides its entry's base, as
   its own text would. If its reference is bad, that's reported, and the base isn't used in its place.

@@ -160,7 +160,9 @@ class Store:
         elif match := ON.fullmatch(line):
             self._add_rule(_rule(match[1], match[2]))
         else:
-            raise ShorthandError("expected ribbons, a service, a day, a common, SERVICE.PART, evening or 'on WHEN: DAY'")
+            raise ShorthandError(
+                "expected ribbons, a service, marked, a day, a common, SERVICE.PART, evening or 'on WHEN: DAY'"
+            )
 
     def _set_ribbons(self, colors):
         if self.ribbons is not None:
