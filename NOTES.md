@@ -1,10 +1,7 @@
 # Notes
 
 ## Open questions
-1. What should happen when the book has too few ribbons for the marked parts? The ticket says that a
-   marked part always gets one, but rule 3 forbids using more than the book has. For now rule 3 wins.
-   The card is printed as usual, with exit code 0, and says "Find page" for as few marked parts as it
-   can. Nothing warns the monks, since the ticket leaves the wording and `check` as they are.
+None.
 
 ## Rules that must always hold
 1. My card lists every part of the service, exactly in the abbey's order.
@@ -75,6 +72,7 @@
   not at all. Each time that it's outranked, it waits until that year ends.
 - If two lines place the same day by hand in one year, each stops the other from waiting.
 - Taking an evening isn't winning a date, so it doesn't stop a line of the eve's day from waiting.
+- A day needs no line in the calendar. A feast that's still waiting at the year's end isn't reported.
 - A missing day moves, is placed by hand and has its eve, like any other. `check` prints its WHEN as
   it was written.
 - `calendar` doesn't look at references. `cards` reports a bad one as `card` does, after the date

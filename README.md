@@ -95,7 +95,8 @@ has the fewest pages to find, then the fewest moves, then the fewest ribbons.
 | Our father | Find page 20. | Go to the gold ribbon, at page 20. |
 
 If the book has too few ribbons for the marked parts, the card is still printed, and says "Find page"
-for as few of them as it can. A ribbon for each marked part of the service is always enough.
+for as few of them as it can, with no warning. A ribbon for each marked part of the service is always
+enough.
 
 A service has one `marked` line at most, anywhere below its own, and it names one or more of the
 service's parts, once each. A mark doesn't travel with a borrowed text.
@@ -115,7 +116,8 @@ the first bad line's number and what's wrong with it. So do these slips, which w
   comes next. `Hymn #42` and `Tone in F#` are fine.
 
 No rule can catch every slip, so read the cards after a change. These can pass unnoticed:
-- A deleted heading, whose lines go to the entry above.
+- A deleted heading, whose lines go to the entry above. So do those of a commented heading that has
+  lost its form, such as `# was day low-sunday`.
 - Other joined lines, such as a heading that's joined to a title, or any line joined to a comment.
 - A file that's cut short.
 - A note that begins with a digit, or touches the title, as in `Gemma #2 or 3?` or `Gemma# ask`.
@@ -246,6 +248,8 @@ page ranges that Python hands over. Very large files can take a lot of time or m
   files go from their text to what `card`, `trace` and `check` print, which is compared with a
   model. They have two services, commons, titles, repeated parts, borrowing across services,
   nameless lines and marks.
+- That slips are caught. In drawn files, each part's line is joined to the line above, each heading is
+  commented out with any number of its lines, and a note is put after each line.
 - The printed words, by a simulated guest who obeys each sentence as they come to it, and the
   messages about bad references.
 - That the printed card leaves the fewest marked pages to find by number, then the fewest pages, then

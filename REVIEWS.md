@@ -71,3 +71,7 @@ The five above are still open. These follow the rules as they're written too.
     base is a common, whose Vespers repeats Lauds by nameless lines. If it has its Lauds, `check` takes
     0.1 s. If not, `check` prints 1.3 GB, and takes 82 s and 2.7 GB of memory, and a year's `cards`
     takes 66 s. It comes of printing each chain whole, and an abbey is unlikely to write it.
+
+## What the owner decided
+The ticket "Slips in the shorthand reach the guests unreported" settled all ten. Points 2, 4, 6, 7 and
+9 are mended, and README.md has their rules. The others stay as they are.
