@@ -103,7 +103,7 @@ service's parts, once each. A mark doesn't travel with a borrowed text.
 
 ### Slips that are caught
 A line that can't be read makes the whole file unusable. Every command then exits with 2, and gives
-the first bad line's number and what's wrong with it. So do these slips, which would change a card:
+the first bad line's number and what's wrong with it. These slips make it unusable too:
 - **A line that's joined to a title,** as in `lauds.hymn 710: Inter aeternas lauds.antiphon 712`. The
   title of a part or an entry can't contain SERVICE.PART for any part that's listed above, even inside
   a word. Case matters, and `Ps.109` is fine.
@@ -216,7 +216,7 @@ It isn't proved that the ribbons are well placed, or that a marked part gets one
 - A moved feast is never early, and outranks all the lines of the date that it wins.
 - An outranked line is moved once at most, and not if its day has won a date in the meantime. Another
   line for the same day can still win another date, and then the feast is kept twice.
-- A feast that's placed by hand is never moved by another of its lines, before or after its date.
+- A feast that's placed by hand is never moved by another of its lines in that year.
 - A winning line only gives its own day and its own eve, and only if they're real days. A clash, or a
   date that nothing wins, gives none.
 - An evening is taken just when the next date's winner, or a line in its clash, has an eve and
