@@ -73,8 +73,10 @@ away the line is. So Sunday, or a common, can say once that Vespers repeats the 
 | Under Sunday, `vespers.collect < sunday lauds.collect` | 111 | 111, since the line names Sunday |
 | The first, and under the feast, `vespers.collect < sunday` | 111 | 111, just as on Sunday's card |
 
-Once a chain follows a line that names an entry, that entry is "the same day" from there on. `trace`
-shows which day a nameless line went to, as in `st-benedict < sunday < st-benedict lauds.collect`.
+The part is looked up afresh, in that day's own lines and then its bases, and if it's omitted there,
+so is this one. Once a chain follows a line that names an entry, even a common, that entry is "the
+same day" until another is named. A base never changes it. `trace` shows which day a nameless line
+went to, as in `st-benedict < sunday < st-benedict lauds.collect`.
 
 ### Marking the parts that guests sing
 Guests can't hunt for a page when they join in, so the example marks its canticles and Our Fathers.
