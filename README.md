@@ -244,6 +244,8 @@ page ranges that Python hands over. Very large files can take a lot of time or m
   before as their base, and the first base is missing, it takes nearly 2 minutes and 7 GB.
 - `cards` lists a broken chain for each date, so a year of chains with 50,000 links takes 7 s and
   prints 140 MB.
+- With nameless lines, one year's days are enough. If 365 days each borrow 12 parts from the day
+  before, and the chains are broken at the far end, `check` and a year's `cards` each take over a minute.
 
 ## What's only tested
 - All of the Python, including reading the shorthand, and the command around the proved parts. Drawn
