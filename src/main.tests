@@ -1,5 +1,5 @@
 // These tests run the real main, and the real Python, on a simulated machine.
-import server/scenarios { CommandResult, run_command, start_command, write_file }
+import server/scenarios { CommandResult, run_command, start_command }
 import ./almanac { Almanac, shifted, written_out }
 import ./effort { Said, least_effort }
 import ./faulty_reader { FaultyReader }
@@ -23,9 +23,15 @@ const book = """
     lauds.collect 9
   """
 
-// Runs a test's commands on a machine whose file `ordo` has the book above, and then these lines.
-fn with_lines(lines: Str, scene: fn()) {
-  scenarios.run(main, autostart: false, files: [("ordo", "{book}\n{lines}")], scene)
+fn on_machine(source: [u8], scene: fn()) {
+  scenarios.run(main, autostart: false, files: [("ordo", source)], scene)
+}
+
+// Runs one command on a new machine, whose file `ordo` has just this source.
+fn run_on(source: [u8], command: Str) -> CommandResult {
+  var printed = CommandResult {}
+  on_machine(source, () => { printed = run_command(command) })
+  printed
 }
 
 fn refused(message: Str) -> CommandResult {
@@ -33,40 +39,41 @@ fn refused(message: Str) -> CommandResult {
 }
 
 test "days lists the days, and not the commons" with scenarios {
-  with_lines("day untitled", () => {
-    expect run_command("days ordo")
-      == CommandResult { stdout: "sunday    Sunday\nlent-1    First Sunday of Lent\nuntitled\n" }
-  })
+  source = "{book}\nday untitled"
+  expect run_on(source, "days ordo")
+    == CommandResult { stdout: "sunday    Sunday\nlent-1    First Sunday of Lent\nuntitled\n" }
 }
 
-test "a file that can't be used is refused" with scenarios {
-  with_lines("lauds.hymm 7", () => {
-    expect run_command("days ordo") == refused("ordo:14: lauds has no part named hymm")
-    expect run_command("days nothing") == refused("nothing: no such file or folder")
+test "a line for a part that isn't listed makes the file unusable" with scenarios {
+  source = """
+    ribbons: red
+    service lauds: hymn
+    day sunday
+      lauds.hymm 7
+    """
 
-    write_file("empty", "")
-    expect run_command("days empty")
-      == refused("empty: the book's ribbons aren't listed, as in 'ribbons: red green'")
+  expect_unusable(source, "ordo:4: lauds has no part named hymm")
+}
 
-    write_file("latin-1", [0xe9])
-    expect run_command("days latin-1") == refused("latin-1: it isn't UTF-8 text")
-  })
+test "a file that's missing, empty or not UTF-8 is refused" with scenarios {
+  expect run_on("", "days nothing") == refused("nothing: no such file or folder")
+  expect_unusable("", "ordo: the book's ribbons aren't listed, as in 'ribbons: red green'")
+  expect_unusable([0xe9], "ordo: it isn't UTF-8 text")
 }
 
 test "lost output is reported" with scenarios {
-  with_lines("", () => {
-    process = start_command(each("days ordo", "--help", "card --help"))
+  command = each("days ordo", "--help", "card --help", "cards ordo 2027-01-04 2027-01-04")
+  on_machine("{book}\non monday: sunday", () => {
+    process = start_command(command)
     process.close_output()
     expect process.wait_for_exit(1m) == 3
   })
 }
 
 test "a day or a service that isn't there is refused" with scenarios {
-  with_lines("", () => {
-    expect run_command("trace ordo easter lauds") == refused("there's no day named easter")
-    expect run_command("trace ordo lent lauds") == refused("lent is a common, and not a day")
-    expect run_command("trace ordo sunday sext") == refused("there's no service named sext")
-  })
+  expect run_on(book, "trace ordo easter lauds") == refused("there's no day named easter")
+  expect run_on(book, "trace ordo lent lauds") == refused("lent is a common, and not a day")
+  expect run_on(book, "trace ordo sunday sext") == refused("there's no service named sext")
 }
 
 test "trace shows the chain behind each part" with scenarios {
@@ -78,9 +85,7 @@ test "trace shows the chain behind each part" with scenarios {
 
     """
 
-  with_lines("", () => {
-    expect run_command("trace ordo lent-1 lauds") == CommandResult { stdout }
-  })
+  expect run_on(book, "trace ordo lent-1 lauds") == CommandResult { stdout }
 }
 
 // The base has every part, but a day's bad reference mustn't fall back on it.
@@ -103,9 +108,8 @@ test "trace shows where a chain breaks" with scenarios {
 
     """
 
-  with_lines(broken_day, () => {
-    expect run_command("trace ordo broken lauds") == CommandResult { exit_code: 1, stdout }
-  })
+  source = "{book}\n{broken_day}"
+  expect run_on(source, "trace ordo broken lauds") == CommandResult { exit_code: 1, stdout }
 }
 
 test "compare counts each kind of day" with scenarios {
@@ -115,9 +119,8 @@ test "compare counts each kind of day" with scenarios {
 
     """
 
-  with_lines("{broken_day}\nday monday < sunday", () => {
-    expect run_command("compare ordo") == CommandResult { stdout }
-  })
+  source = "{book}\n{broken_day}\nday monday < sunday"
+  expect run_on(source, "compare ordo") == CommandResult { stdout }
 }
 
 test "compare prints each difference, and exits with 1" with scenarios {
@@ -130,17 +133,13 @@ test "compare prints each difference, and exits with 1" with scenarios {
     """
 
   with Shorthand = FaultyReader {} {
-    scenarios.run(main, autostart: false, files: [("ordo", book)], () => {
-      expect run_command("compare ordo") == CommandResult { exit_code: 1, stdout }
-    })
+    expect run_on(book, "compare ordo") == CommandResult { exit_code: 1, stdout }
   }
 }
 
 test "check passes a sound file" with scenarios {
-  with_lines("", () => {
-    expect run_command("check ordo")
-      == CommandResult { stdout: "No reference is circular or missing.\n" }
-  })
+  expect run_on(book, "check ordo")
+    == CommandResult { stdout: "No reference is circular or missing.\n" }
 }
 
 test "check lists every bad reference" with scenarios {
@@ -152,9 +151,8 @@ test "check lists every bad reference" with scenarios {
 
     """
 
-  with_lines(broken_day, () => {
-    expect run_command("check ordo") == CommandResult { exit_code: 1, stdout }
-  })
+  source = "{book}\n{broken_day}"
+  expect run_on(source, "check ordo") == CommandResult { exit_code: 1, stdout }
 }
 
 test "a card lists each part with its page turn" with scenarios {
@@ -173,9 +171,7 @@ test "a card lists each part with its page turn" with scenarios {
 
     """
 
-  with_lines("", () => {
-    expect run_command("card ordo sunday lauds") == CommandResult { stdout }
-  })
+  expect run_on(book, "card ordo sunday lauds") == CommandResult { stdout }
 }
 
 test "a card takes the nearest text in each chain, and keeps its place over an omitted part"
@@ -198,9 +194,8 @@ test "a card takes the nearest text in each chain, and keeps its place over an o
 
     """
 
-  with_lines("day ash-wednesday < lent-1\nlauds.collect 298", () => {
-    expect run_command("card ordo ash-wednesday lauds") == CommandResult { stdout }
-  })
+  source = "{book}\nday ash-wednesday < lent-1\nlauds.collect 298"
+  expect run_on(source, "card ordo ash-wednesday lauds") == CommandResult { stdout }
 }
 
 test "a service with bad references gets no card, and each is reported" with scenarios {
@@ -211,10 +206,9 @@ test "a service with bad references gets no card, and each is reported" with sce
 
     """
 
-  with_lines(broken_day, () => {
-    expect run_command("card ordo broken lauds") == CommandResult { exit_code: 1, stderr }
-    expect run_command("card ordo sunday lauds").exit_code == 0
-  })
+  source = "{book}\n{broken_day}"
+  expect run_on(source, "card ordo broken lauds") == CommandResult { exit_code: 1, stderr }
+  expect run_on(source, "card ordo sunday lauds").exit_code == 0
 }
 
 test "with too few ribbons, a card moves one and gives the rest by number" with scenarios {
@@ -252,16 +246,8 @@ test "with too few ribbons, a card moves one and gives the rest by number" with 
 
     """
 
-  with_lines(lines, () => {
-    expect run_command("card ordo feast vigils") == CommandResult { stdout }
-  })
-}
-
-// Runs one command on a machine whose file `ordo` has just this text.
-fn expect_run(source: Str, command: Str, expected: CommandResult) {
-  scenarios.run(main, autostart: false, files: [("ordo", "{source}")], () => {
-    expect run_command(command) == expected
-  })
+  source = "{book}\n{lines}"
+  expect run_on(source, "card ordo feast vigils") == CommandResult { stdout }
 }
 
 const feast_with_collect = """
@@ -293,7 +279,7 @@ test "a feast's Vespers repeats its own collect, by a nameless line two bases aw
 
     """
 
-  expect_run(feast_with_collect, "card ordo st-benedict vespers", CommandResult { stdout })
+  expect run_on(feast_with_collect, "card ordo st-benedict vespers") == CommandResult { stdout }
 }
 
 test "the readers agree about a nameless line, which is one reference" with scenarios {
@@ -303,7 +289,7 @@ test "the readers agree about a nameless line, which is one reference" with scen
 
     """
 
-  expect_run(feast_with_collect, "compare ordo", CommandResult { stdout })
+  expect run_on(feast_with_collect, "compare ordo") == CommandResult { stdout }
 }
 
 test "a line that names an entry makes it the same day, and a base doesn't" with scenarios {
@@ -332,7 +318,7 @@ test "a line that names an entry makes it the same day, and a base doesn't" with
 
     """
 
-  expect_run(source, "trace ordo feast vespers", CommandResult { stdout })
+  expect run_on(source, "trace ordo feast vespers") == CommandResult { stdout }
 }
 
 const two_collects = "ribbons: red\nservice lauds: collect\nservice vespers: collect\n"
@@ -352,7 +338,7 @@ test "a chain may pass one nameless line for two different days" with scenarios 
 
     """
 
-  expect_run(two_collects + entries, "trace ordo monday vespers", CommandResult { stdout })
+  expect run_on(two_collects + entries, "trace ordo monday vespers") == CommandResult { stdout }
 }
 
 test "with no nameless line, coming back is circular even for a different day" with scenarios {
@@ -365,10 +351,8 @@ test "with no nameless line, coming back is circular even for a different day" w
     """
 
   stdout = "collect  circular reference  feast < sunday < monday < sunday\n"
-  expect_run(two_collects + entries, "trace ordo feast vespers", CommandResult {
-    exit_code: 1,
-    stdout,
-  })
+  expect run_on(two_collects + entries, "trace ordo feast vespers")
+    == CommandResult { exit_code: 1, stdout }
 }
 
 const repeating_each_other = """
@@ -388,10 +372,8 @@ test "a day whose nameless lines go in a circle gets no card" with scenarios {
 
     """
 
-  expect_run(two_collects + repeating_each_other, "card ordo tuesday vespers", CommandResult {
-    exit_code: 1,
-    stderr,
-  })
+  expect run_on(two_collects + repeating_each_other, "card ordo tuesday vespers")
+    == CommandResult { exit_code: 1, stderr }
 }
 
 test "check reports a circle of nameless lines just for the day that doesn't break it"
@@ -402,10 +384,8 @@ test "check reports a circle of nameless lines just for the day that doesn't bre
 
     """
 
-  expect_run(two_collects + repeating_each_other, "check ordo", CommandResult {
-    exit_code: 1,
-    stdout,
-  })
+  expect run_on(two_collects + repeating_each_other, "check ordo")
+    == CommandResult { exit_code: 1, stdout }
 }
 
 test "check blames a common for a misspelled part, and a day for one that it lacks" with scenarios {
@@ -426,7 +406,7 @@ test "check blames a common for a misspelled part, and a day for one that it lac
 
     """
 
-  expect_run(two_collects + entries, "check ordo", CommandResult { exit_code: 1, stdout })
+  expect run_on(two_collects + entries, "check ordo") == CommandResult { exit_code: 1, stdout }
 }
 
 const ordinary_time = """
@@ -465,7 +445,7 @@ test "check reports the calendar's missing days after the bad references" with s
     """
 
   source = with_days(faulty_august, "{august_days} st-helen") + "vespers.collect < monks"
-  expect_run(source, "check ordo", CommandResult { exit_code: 1, stdout })
+  expect run_on(source, "check ordo") == CommandResult { exit_code: 1, stdout }
 }
 
 test "calendar gives each date to its highest rank, or says why it has no day" with scenarios {
@@ -479,10 +459,12 @@ test "calendar gives each date to its highest rank, or says why it has no day" w
     """
 
   source = with_days(faulty_august, august_days)
-  expect_run(source, "calendar ordo 2027-08-14 2027-08-18", CommandResult { exit_code: 1, stdout })
+  expect run_on(source, "calendar ordo 2027-08-14 2027-08-18")
+    == CommandResult { exit_code: 1, stdout }
 
   stdout_later = "2027-08-24 Tue feria\n"
-  expect_run(source, "calendar ordo 2027-08-24 2027-08-24", CommandResult { stdout: stdout_later })
+  expect run_on(source, "calendar ordo 2027-08-24 2027-08-24")
+    == CommandResult { stdout: stdout_later }
 }
 
 const weekdays = """
@@ -533,7 +515,7 @@ test "feasts wait through Holy Week and the octave, and then come in order" with
     st-benedict-eve st-joseph st-turibius st-isidore
     """
   source = with_days("{weekdays}\n{lines}", days)
-  expect_run(source, "calendar ordo 2035-04-01 2035-04-05", CommandResult { stdout })
+  expect run_on(source, "calendar ordo 2035-04-01 2035-04-05") == CommandResult { stdout }
 }
 
 test "at New Year a feast stops waiting, but an eve and an offset cross over" with scenarios {
@@ -556,7 +538,7 @@ test "at New Year a feast stops waiting, but an eve and an offset cross over" wi
 
   days = "sunday feria founder st-sylvester mary mary-eve christmastide"
   source = with_days("{weekdays}\n{lines}", days)
-  expect_run(source, "calendar ordo 2029-12-30 2030-01-04", CommandResult { stdout })
+  expect run_on(source, "calendar ordo 2029-12-30 2030-01-04") == CommandResult { stdout }
 }
 
 test "a moved feast displaces another, which waits past February 29" with scenarios {
@@ -578,38 +560,41 @@ test "a moved feast displaces another, which waits past February 29" with scenar
 
   days = "sunday feria founder st-hilary st-oswald st-chad st-chad-eve"
   source = with_days("{weekdays}\n{lines}", days)
-  expect_run(source, "calendar ordo 2028-02-27 2028-03-02", CommandResult { stdout })
+  expect run_on(source, "calendar ordo 2028-02-27 2028-03-02") == CommandResult { stdout }
 }
 
 test "a fault in the evening alone gives exit code 1" with scenarios {
   stdout = "2027-08-14 Sat st-maximilian; evening: clash of assumption, dedication\n"
   source = with_days(faulty_august, august_days)
-  expect_run(source, "calendar ordo 2027-08-14 2027-08-14", CommandResult { exit_code: 1, stdout })
+  expect run_on(source, "calendar ordo 2027-08-14 2027-08-14")
+    == CommandResult { exit_code: 1, stdout }
 }
 
 test "an impossible date makes the file unusable" with scenarios {
-  expect_run(
-    "{two_collects}evening: vespers\non 02-30: feria\nday feria",
-    "calendar ordo 2027-02-01 2027-02-02",
-    refused("ordo:5: there's no such date"),
-  )
+  source = """
+    ribbons: red
+    service vespers: collect
+    evening: vespers
+    on 02-30: feria
+    day feria
+    """
+
+  expect_unusable(source, "ordo:4: there's no such date")
 }
 
 test "a bad or backward range is refused" with scenarios {
   command = each("calendar", "cards")
-  with_lines("", () => {
-    expect run_command("{command} ordo 2027-01-02 2027-01-01")
-      == refused("the dates run backward, from 2027-01-02 to 2027-01-01")
+  expect run_on(book, "{command} ordo 2027-01-02 2027-01-01")
+    == refused("the dates run backward, from 2027-01-02 to 2027-01-01")
 
-    for date in [
-      "1999-12-31", "2200-01-01", "2027-02-29", "2027-1-1", "03-25", "easter", "20270101",
-    ] {
-      for range in ["{date} 2199-12-31", "2000-01-01 {date}"] {
-        printed = run_command("{command} ordo {range}")
-        expect printed.exit_code == 2 and printed.stdout == ""
-      }
+  for date in [
+    "1999-12-31", "2200-01-01", "2027-02-29", "2027-1-1", "03-25", "easter", "20270101",
+  ] {
+    for range in ["{date} 2199-12-31", "2000-01-01 {date}"] {
+      printed = run_on(book, "{command} ordo {range}")
+      expect printed.exit_code == 2 and printed.stdout == ""
     }
-  })
+  }
 }
 
 const july = """
@@ -659,7 +644,7 @@ test "cards prints each service under its date, and the eve's in the evening" wi
 
     """
 
-  expect_run("{july}\n{lines}", "cards ordo 2027-07-10 2027-07-10", CommandResult { stdout })
+  expect run_on("{july}\n{lines}", "cards ordo 2027-07-10 2027-07-10") == CommandResult { stdout }
 }
 
 test "cards leaves out one with a bad reference, and prints the rest" with scenarios {
@@ -707,11 +692,8 @@ test "cards leaves out one with a bad reference, and prints the rest" with scena
     """
 
   stderr = "ribbons: 2027-07-12 lauds: st-benedict lauds.hymn: missing entry: st-benedict < monks\n"
-  expect_run("{july}\n{lines}", "cards ordo 2027-07-11 2027-07-12", CommandResult {
-    exit_code: 1,
-    stdout,
-    stderr,
-  })
+  expect run_on("{july}\n{lines}", "cards ordo 2027-07-11 2027-07-12")
+    == CommandResult { exit_code: 1, stdout, stderr }
 }
 
 test "cards reports each fault of the calendar, and needs no form feed for one card"
@@ -731,19 +713,8 @@ test "cards reports each fault of the calendar, and needs no form feed for one c
     """
 
   source = with_days(faulty_august, august_days)
-  expect_run(source, "cards ordo 2027-08-13 2027-08-17", CommandResult {
-    exit_code: 1,
-    stdout,
-    stderr,
-  })
-}
-
-test "cards that are lost are reported" with scenarios {
-  with_lines("on monday: sunday", () => {
-    process = start_command("cards ordo 2027-01-04 2027-01-04")
-    process.close_output()
-    expect process.wait_for_exit(1m) == 3
-  })
+  expect run_on(source, "cards ordo 2027-08-13 2027-08-17")
+    == CommandResult { exit_code: 1, stdout, stderr }
 }
 
 test "a marked part gets the ribbon that would have saved two searches" with scenarios {
@@ -778,7 +749,7 @@ test "a marked part gets the ribbon that would have saved two searches" with sce
 
     """
 
-  expect_run(source, "card ordo sunday vespers", CommandResult { stdout })
+  expect run_on(source, "card ordo sunday vespers") == CommandResult { stdout }
 }
 
 test "a ribbon is moved from one marked part to another" with scenarios {
@@ -815,7 +786,7 @@ test "a ribbon is moved from one marked part to another" with scenarios {
 
     """
 
-  expect_run(source, "card ordo sunday vespers", CommandResult { stdout })
+  expect run_on(source, "card ordo sunday vespers") == CommandResult { stdout }
 }
 
 test "a marked part needs no ribbon if it's omitted, first, open or one leaf away" with scenarios {
@@ -854,7 +825,7 @@ test "a marked part needs no ribbon if it's omitted, first, open or one leaf awa
 
     """
 
-  expect_run(source, "card ordo sunday vespers", CommandResult { stdout })
+  expect run_on(source, "card ordo sunday vespers") == CommandResult { stdout }
 }
 
 test "a mark holds each time that its part comes, and the other ribbons do their best"
@@ -902,7 +873,7 @@ test "a mark holds each time that its part comes, and the other ribbons do their
 
     """
 
-  expect_run(source, "card ordo sunday vespers", CommandResult { stdout })
+  expect run_on(source, "card ordo sunday vespers") == CommandResult { stdout }
 }
 
 test "a mark doesn't travel with a borrowed text" with scenarios {
@@ -957,7 +928,7 @@ test "a mark doesn't travel with a borrowed text" with scenarios {
 
     """
 
-  expect_run(source, "cards ordo 2027-01-10 2027-01-10", CommandResult { stdout })
+  expect run_on(source, "cards ordo 2027-01-10 2027-01-10") == CommandResult { stdout }
 }
 
 test "with too few ribbons for the marks, a card gives the fewest marked pages by number"
@@ -997,7 +968,7 @@ test "with too few ribbons for the marks, a card gives the fewest marked pages b
 
     """
 
-  expect_run(source, "card ordo sunday vespers", CommandResult { stdout })
+  expect run_on(source, "card ordo sunday vespers") == CommandResult { stdout }
 }
 
 test "a service's second line of marks makes the file unusable" with scenarios {
@@ -1011,11 +982,7 @@ test "a service's second line of marks makes the file unusable" with scenarios {
       vespers.magnificat 18
     """
 
-  expect_run(
-    source,
-    "card ordo sunday vespers",
-    refused("ordo:4: the marks of vespers are listed twice"),
-  )
+  expect_unusable(source, "ordo:4: the marks of vespers are listed twice")
 }
 
 test "a mark on another service's part makes the file unusable" with scenarios {
@@ -1030,7 +997,7 @@ test "a mark on another service's part makes the file unusable" with scenarios {
       lauds.benedictus 16
     """
 
-  expect_run(source, "check ordo", refused("ordo:4: vespers has no part named benedictus"))
+  expect_unusable(source, "ordo:4: vespers has no part named benedictus")
 }
 
 test "whatever is marked, a moved feast gets no eve, and lines for one day clash" with scenarios {
@@ -1057,54 +1024,60 @@ test "whatever is marked, a moved feast gets no eve, and lines for one day clash
 
     """
 
-  expect_run(source, "calendar ordo 2027-03-25 2027-03-27", CommandResult { exit_code: 1, stdout })
+  expect run_on(source, "calendar ordo 2027-03-25 2027-03-27")
+    == CommandResult { exit_code: 1, stdout }
 }
 
-const sunday_lauds = """
-  ribbons: red
-  service lauds: hymn antiphon
-  day sunday: Sunday
-    lauds.hymn 109
-    lauds.antiphon 110
-  """
-
-// Expects every command to refuse a file that has these lines from line 6 on.
-fn expect_unusable(lines: Str, message: Str) {
-  scenarios.run(main, autostart: false, files: [("ordo", "{sunday_lauds}\n{lines}\n")], () => {
-    for command in [
-      "card ordo sunday lauds",
-      "days ordo",
-      "trace ordo sunday lauds",
-      "check ordo",
-      "compare ordo",
-      "calendar ordo 2027-01-01 2027-01-01",
-      "cards ordo 2027-01-01 2027-01-01",
-    ] {
-      expect run_command(command) == refused(message)
-    }
-  })
+// Expects every command to refuse this file.
+fn expect_unusable(source: [u8], message: Str) {
+  for command in [
+    "card ordo sunday lauds",
+    "days ordo",
+    "trace ordo sunday lauds",
+    "check ordo",
+    "compare ordo",
+    "calendar ordo 2027-01-01 2027-01-01",
+    "cards ordo 2027-01-01 2027-01-01",
+  ] {
+    expect run_on(source, command) == refused(message)
+  }
 }
 
 test "a part's line that's joined to a part's title makes the file unusable" with scenarios {
-  lines = """
+  source = """
+    ribbons: red
+    service lauds: hymn antiphon
+    day sunday: Sunday
+      lauds.hymn 109
+      lauds.antiphon 110
     day st-benedict < sunday: Saint Benedict
       lauds.hymn 710-711: Inter aeternas lauds.antiphon 712
     """
 
-  expect_unusable(lines, "ordo:7: the title has lauds.antiphon in it: is a line break missing?")
+  expect_unusable(source, "ordo:7: the title has lauds.antiphon in it: is a line break missing?")
 }
 
 test "a part's line that's joined to an entry's title makes the file unusable" with scenarios {
-  lines = """
+  source = """
+    ribbons: red
+    service lauds: hymn antiphon
+    day sunday: Sunday
+      lauds.hymn 109
+      lauds.antiphon 110
     day st-benedict < sunday: Saint Benedictlauds.hymn 710-711
     lauds.antiphon 712
     """
 
-  expect_unusable(lines, "ordo:6: the title has lauds.hymn in it: is a line break missing?")
+  expect_unusable(source, "ordo:6: the title has lauds.hymn in it: is a line break missing?")
 }
 
 test "a part's line under a commented heading makes the file unusable" with scenarios {
-  lines = """
+  source = """
+    ribbons: red
+    service lauds: hymn antiphon
+    day sunday: Sunday
+      lauds.hymn 109
+      lauds.antiphon 110
     day easter-week < sunday: In the Octave
 
     # day low-sunday < sunday: Second Sunday of Easter
@@ -1112,7 +1085,7 @@ test "a part's line under a commented heading makes the file unusable" with scen
       lauds.antiphon 545
     """
 
-  expect_unusable(lines, "ordo:10: this part is under a commented heading, '# day low-sunday'")
+  expect_unusable(source, "ordo:10: this part is under a commented heading, '# day low-sunday'")
 }
 
 const holy_week_feasts = """
@@ -1152,7 +1125,7 @@ test "a feast that's placed by hand, later or earlier, isn't also moved" with sc
 
     """
 
-  expect_run(source, "calendar ordo 2027-03-23 2027-03-29", CommandResult { stdout })
+  expect run_on(source, "calendar ordo 2027-03-23 2027-03-29") == CommandResult { stdout }
 }
 
 test "an outranked line, another year's or a yearly one places nothing by hand" with scenarios {
@@ -1174,21 +1147,37 @@ test "an outranked line, another year's or a yearly one places nothing by hand" 
 
     """
 
-  expect_run(source, "calendar ordo 2027-03-23 2027-03-29", CommandResult { stdout })
+  expect run_on(source, "calendar ordo 2027-03-23 2027-03-29") == CommandResult { stdout }
 }
 
-test "a note after a part's or an entry's title makes the file unusable" with scenarios {
-  (lines, number) = each(
-    ("day st-benedict < sunday\n  lauds.hymn 714-715: Gemma caelestis # ask Br. Paul", 7),
-    ("day st-benedict < sunday: Saint Benedict #ask Br. Paul", 6),
-  )
+test "a note after a part's title makes the file unusable" with scenarios {
+  source = """
+    ribbons: red
+    service lauds: hymn
+    day st-benedict
+      lauds.hymn 714-715: Gemma caelestis # ask Br. Paul
+    """
 
-  expect_unusable(lines, "ordo:{number}: the title has a note in it: a comment takes a whole line")
+  expect_unusable(source, "ordo:4: the title has a note in it: a comment takes a whole line")
+}
+
+test "a note after an entry's title makes the file unusable" with scenarios {
+  source = """
+    ribbons: red
+    service lauds: hymn
+    day st-benedict: Saint Benedict #ask Br. Paul
+    """
+
+  expect_unusable(source, "ordo:3: the title has a note in it: a comment takes a whole line")
 }
 
 test "ordinary titles and comments aren't taken for slips" with scenarios {
   source = """
-    {sunday_lauds}
+    ribbons: red
+    service lauds: hymn antiphon
+    day sunday: Sunday
+      lauds.hymn 109
+      lauds.antiphon 110
     # day old-feast < sunday: No longer kept
     #   lauds.hymn 600
     day st-benedict < sunday: St.Benedict
@@ -1209,12 +1198,18 @@ test "ordinary titles and comments aren't taken for slips" with scenarios {
 
     """
 
-  expect_run(source, "card ordo st-benedict lauds", CommandResult { stdout })
+  expect run_on(source, "card ordo st-benedict lauds") == CommandResult { stdout }
 }
 
 test "the hint for a slip in a line of marks lists that kind of line too" with scenarios {
+  source = """
+    ribbons: red
+    service lauds: hymn antiphon
+    marked lauds antiphon
+    """
+
   kinds = "ribbons, a service, marked, a day, a common, SERVICE.PART, evening or 'on WHEN: DAY'"
-  expect_unusable("marked lauds antiphon", "ordo:6: expected {kinds}")
+  expect_unusable(source, "ordo:3: expected {kinds}")
 }
 
 // The rest goes from a drawn file's text to what the command prints, and compares that with the
@@ -1272,22 +1267,20 @@ fn expect_check(sample: Sample, printed: CommandResult) {
 }
 
 test "a drawn file's check, cards and traces are as the model says" (drawn: Sample) with scenarios {
-  scenarios.run(main, autostart: false, () => {
-    for sample in [drawn, drawn.mended()] {
-      write_file("ordo", sample.source())
-      expect_check(sample, run_command("check ordo"))
-      for day in sample.days() {
-        for service in Service.all {
-          expect_card(sample, day, service, run_command("card ordo {day} {service}"))
-          expect_trace(sample, day, service, run_command("trace ordo {day} {service}"))
-        }
+  for sample in [drawn, drawn.mended()] {
+    source = sample.source()
+    expect_check(sample, run_on(source, "check ordo"))
+    for day in sample.days() {
+      for service in Service.all {
+        expect_card(sample, day, service, run_on(source, "card ordo {day} {service}"))
+        expect_trace(sample, day, service, run_on(source, "trace ordo {day} {service}"))
       }
     }
-  })
+  }
 }
 
 // What `cards` should print for some dates, going by the model's days and by `card`.
-fn expected_cards(almanac: Almanac, dates: [Date]) -> CommandResult {
+fn expected_cards(source: Str, almanac: Almanac, dates: [Date]) -> CommandResult {
   readings = almanac.readings()
   var cards = List<Text>(), stderr = ""
   for date in dates {
@@ -1301,7 +1294,7 @@ fn expected_cards(almanac: Almanac, dates: [Date]) -> CommandResult {
         continue
       }
 
-      printed = run_command("card ordo {day} {service}")
+      printed = run_on(source, "card ordo {day} {service}")
       stderr.add(printed.stderr.replace("ribbons: ", "ribbons: {date} {service}: "))
       if printed.exit_code == 0 { cards.push("{written_out(date)}\n{printed.stdout}") }
     }
@@ -1314,12 +1307,11 @@ test "a drawn file's cards are those of the model's days, whatever the range" (
   drawn: Sample,
   almanac: Almanac,
 ) with scenarios {
-  scenarios.run(main, autostart: false, () => {
-    for (sample, lines) in [(drawn, almanac), (drawn.mended(), almanac.filled())] {
-      write_file("ordo", "{sample.without_commons().source()}evening: vespers\n{lines.lines()}")
-      for (from, to) in [(shifted(4), shifted(7)), (shifted(5), shifted(5))] {
-        expect run_command("cards ordo {from} {to}") == expected_cards(lines, from.through(to))
-      }
+  for (sample, lines) in [(drawn, almanac), (drawn.mended(), almanac.filled())] {
+    source = "{sample.without_commons().source()}evening: vespers\n{lines.lines()}"
+    for (from, to) in [(shifted(4), shifted(7)), (shifted(5), shifted(5))] {
+      expect run_on(source, "cards ordo {from} {to}")
+        == expected_cards(source, lines, from.through(to))
     }
-  })
+  }
 }
