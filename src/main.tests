@@ -1,27 +1,10 @@
 // These tests run the real main, and the real Python, on a simulated machine.
 import server/scenarios { CommandResult, run_command, start_command }
 import ./almanac { Almanac, shifted, written_out }
+import ./commands/books { lent_book }
 import ./effort { Said, least_effort }
-import ./faulty_reader { FaultyReader }
 import ./guest { attend }
 import ./samples { Name, Passage, Sample, Service, titled }
-import ./shorthand { Shorthand }
-
-const book = """
-  ribbons: red green
-  service lauds: psalms hymn te-deum collect
-
-  day sunday: Sunday
-    lauds.collect 14
-    lauds.te-deum 13
-    lauds.hymn 12: Splendor paternae
-    lauds.psalms 10-11
-  common lent < sunday
-    lauds.te-deum omit
-    lauds.hymn 300-301
-  day lent-1 < lent: First Sunday of Lent
-    lauds.collect 9
-  """
 
 fn on_machine(source: [u8], scene: fn()) {
   scenarios.run(main, autostart: false, files: [("ordo", source)], scene)
@@ -38,15 +21,9 @@ pub fn refused(message: Str) -> CommandResult {
   CommandResult { exit_code: 2, stderr: "ribbons: {message}\n" }
 }
 
-test "days lists the days, and not the commons" with scenarios {
-  source = "{book}\nday untitled"
-  expect run_on(source, "days ordo")
-    == CommandResult { stdout: "sunday    Sunday\nlent-1    First Sunday of Lent\nuntitled\n" }
-}
-
 test "lost output is reported" with scenarios {
   command = each("days ordo", "--help", "card --help", "cards ordo 2027-01-04 2027-01-04")
-  on_machine("{book}\non monday: sunday", () => {
+  on_machine("{lent_book}\non monday: sunday", () => {
     process = start_command(command)
     process.close_output()
     expect process.wait_for_exit(1m) == 3
@@ -54,183 +31,9 @@ test "lost output is reported" with scenarios {
 }
 
 test "a day or a service that isn't there is refused" with scenarios {
-  expect run_on(book, "trace ordo easter lauds") == refused("there's no day named easter")
-  expect run_on(book, "trace ordo lent lauds") == refused("lent is a common, and not a day")
-  expect run_on(book, "trace ordo sunday sext") == refused("there's no service named sext")
-}
-
-test "trace shows the chain behind each part" with scenarios {
-  stdout = """
-    psalms   10-11    lent-1 < lent < sunday
-    hymn     300-301  lent-1 < lent
-    te-deum  omitted  lent-1 < lent
-    collect  9        lent-1
-
-    """
-
-  expect run_on(book, "trace ordo lent-1 lauds") == CommandResult { stdout }
-}
-
-// The base has every part, but a day's bad reference mustn't fall back on it.
-const broken_day = """
-  common empty
-  day broken < sunday
-    lauds.psalms < nowhere
-    lauds.hymn < empty
-    lauds.collect < circle lauds.hymn
-  common circle
-    lauds.hymn < broken lauds.collect
-  """
-
-test "trace shows where a chain breaks" with scenarios {
-  stdout = """
-    psalms   missing entry       broken < nowhere
-    hymn     missing text        broken < empty
-    te-deum  13                  broken < sunday
-    collect  circular reference  broken < circle lauds.hymn < broken lauds.collect
-
-    """
-
-  source = "{book}\n{broken_day}"
-  expect run_on(source, "trace ordo broken lauds") == CommandResult { exit_code: 1, stdout }
-}
-
-test "compare counts each kind of day" with scenarios {
-  stdout = """
-    Compared 4 days: 2 simple, 1 with longer chains, 1 with bad references.
-    Found 0 differences.
-
-    """
-
-  source = "{book}\n{broken_day}\nday monday < sunday"
-  expect run_on(source, "compare ordo") == CommandResult { stdout }
-}
-
-test "compare prints each difference, and exits with 1" with scenarios {
-  stdout = """
-    sunday lauds.collect: was 999, is 14, by sunday
-    lent-1 lauds.collect: was 999, is 9, by lent-1
-    Compared 2 days: 1 simple, 1 with longer chains, 0 with bad references.
-    Found 2 differences.
-
-    """
-
-  with Shorthand = FaultyReader {} {
-    expect run_on(book, "compare ordo") == CommandResult { exit_code: 1, stdout }
-  }
-}
-
-test "check passes a sound file" with scenarios {
-  expect run_on(book, "check ordo")
-    == CommandResult { stdout: "No reference is circular or missing.\n" }
-}
-
-test "check lists every bad reference" with scenarios {
-  stdout = """
-    broken lauds.psalms: missing entry: broken < nowhere
-    broken lauds.hymn: missing text: broken < empty
-    broken lauds.collect: circular reference: broken < circle lauds.hymn < broken lauds.collect
-    circle lauds.hymn: circular reference: circle < broken lauds.collect < circle lauds.hymn
-
-    """
-
-  source = "{book}\n{broken_day}"
-  expect run_on(source, "check ordo") == CommandResult { exit_code: 1, stdout }
-}
-
-test "a card lists each part with its page turn" with scenarios {
-  stdout = """
-    Sunday
-    Lauds
-
-    1. Psalms
-       Begin on page 10. Read on to page 11.
-    2. Hymn: Splendor paternae
-       Turn the page, to 12.
-    3. Te deum
-       Look at page 13, which is already open.
-    4. Collect
-       Turn the page, to 14.
-
-    """
-
-  expect run_on(book, "card ordo sunday lauds") == CommandResult { stdout }
-}
-
-test "a card takes the nearest text in each chain, and keeps its place over an omitted part"
-    with scenarios {
-  stdout = """
-    Ash wednesday
-    Lauds
-
-    Before the service
-      Put the red ribbon at page 300.
-
-    1. Psalms
-       Begin on page 10. Read on to page 11.
-    2. Hymn
-       Go to the red ribbon, at page 300. Read on to page 301.
-    3. Te deum
-       Not said today.
-    4. Collect
-       Turn back one page, to 298.
-
-    """
-
-  source = "{book}\nday ash-wednesday < lent-1\nlauds.collect 298"
-  expect run_on(source, "card ordo ash-wednesday lauds") == CommandResult { stdout }
-}
-
-test "a service with bad references gets no card, and each is reported" with scenarios {
-  stderr = """
-    ribbons: broken lauds.psalms: missing entry: broken < nowhere
-    ribbons: broken lauds.hymn: missing text: broken < empty
-    ribbons: broken lauds.collect: circular reference: broken < circle lauds.hymn < broken lauds.collect
-
-    """
-
-  source = "{book}\n{broken_day}"
-  expect run_on(source, "card ordo broken lauds") == CommandResult { exit_code: 1, stderr }
-  expect run_on(source, "card ordo sunday lauds").exit_code == 0
-}
-
-test "with too few ribbons, a card moves one and gives the rest by number" with scenarios {
-  lines = """
-    service vigils: opening antiphon psalms antiphon reading collect
-    day feast: A feast
-      vigils.opening 1
-      vigils.antiphon 700
-      vigils.psalms 200-209
-      vigils.reading 205
-      vigils.collect 900
-    """
-
-  stdout = """
-    A feast
-    Vigils
-
-    Before the service
-      Put the red ribbon at page 700.
-      Put the green ribbon at page 200.
-
-    1. Opening
-       Begin on page 1.
-    2. Antiphon
-       Go to the red ribbon, at page 700.
-    3. Psalms
-       Go to the green ribbon, at page 200. Read on to page 205.
-       While page 205 is open, move the green ribbon there. Read on to page 209.
-    4. Antiphon
-       Go to the red ribbon, at page 700.
-    5. Reading
-       Go to the green ribbon, at page 205.
-    6. Collect
-       Find page 900.
-
-    """
-
-  source = "{book}\n{lines}"
-  expect run_on(source, "card ordo feast vigils") == CommandResult { stdout }
+  expect run_on(lent_book, "trace ordo easter lauds") == refused("there's no day named easter")
+  expect run_on(lent_book, "trace ordo lent lauds") == refused("lent is a common, and not a day")
+  expect run_on(lent_book, "trace ordo sunday sext") == refused("there's no service named sext")
 }
 
 const feast_with_collect = """
@@ -555,14 +358,14 @@ test "a fault in the evening alone gives exit code 1" with scenarios {
 
 test "a bad or backward range is refused" with scenarios {
   command = each("calendar", "cards")
-  expect run_on(book, "{command} ordo 2027-01-02 2027-01-01")
+  expect run_on(lent_book, "{command} ordo 2027-01-02 2027-01-01")
     == refused("the dates run backward, from 2027-01-02 to 2027-01-01")
 
   for date in [
     "1999-12-31", "2200-01-01", "2027-02-29", "2027-1-1", "03-25", "easter", "20270101",
   ] {
     for range in ["{date} 2199-12-31", "2000-01-01 {date}"] {
-      printed = run_on(book, "{command} ordo {range}")
+      printed = run_on(lent_book, "{command} ordo {range}")
       expect printed.exit_code == 2 and printed.stdout == ""
     }
   }
