@@ -16,8 +16,7 @@ pub const lent_book = """
     lauds.collect 9
   """
 
-// This goes below `lent_book`. The base has every part, but a bad reference mustn't fall back on
-// it.
+// Its base, in `lent_book`, has every part, but a bad reference mustn't fall back on that.
 pub const broken_day = """
   common empty
   day broken < sunday

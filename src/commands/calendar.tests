@@ -206,6 +206,28 @@ test "a feast that's placed by hand, later or earlier, isn't also moved" with sc
   expect run_on(source, "calendar ordo 2027-03-23 2027-03-29") == CommandResult { stdout }
 }
 
+test "a line that's placed by hand waits, if a higher waiting feast takes its date" with scenarios {
+  lines = """
+    on wednesday: feria
+    on thursday: feria
+    on 03-01: dedication rank 9
+    on 03-01: patron rank 5 moves
+    on 03-01: founder rank 2 moves
+    on 2027-03-02: founder rank 1 moves
+    """
+
+  stdout = """
+    2027-03-01 Mon dedication
+    2027-03-02 Tue patron, moved from 2027-03-01
+    2027-03-03 Wed founder, moved from 2027-03-02
+    2027-03-04 Thu feria
+
+    """
+
+  source = with_days(lines, "feria dedication patron founder")
+  expect run_on(source, "calendar ordo 2027-03-01 2027-03-04") == CommandResult { stdout }
+}
+
 test "an outranked line, another year's or a yearly one places nothing by hand" with scenarios {
   source = """
     {holy_week_feasts}

@@ -85,6 +85,39 @@ test "with too few ribbons, a card moves one and gives the rest by number" with 
   expect run_on(source, "card ordo feast vigils") == CommandResult { stdout }
 }
 
+test "a card pauses in a part to move a ribbon, whose name alone keeps its hyphen" with scenarios {
+  source = """
+    ribbons: sky-blue
+    service first-vespers: opening psalms hymn collect
+    day all-saints
+      first-vespers.opening 1
+      first-vespers.psalms 200-209
+      first-vespers.hymn 210
+      first-vespers.collect 203
+    """
+
+  stdout = """
+    All saints
+    First vespers
+
+    Before the service
+      Put the sky-blue ribbon at page 200.
+
+    1. Opening
+       Begin on page 1.
+    2. Psalms
+       Go to the sky-blue ribbon, at page 200. Read on to page 203.
+       While page 203 is open, move the sky-blue ribbon there. Read on to page 209.
+    3. Hymn
+       Turn the page, to 210.
+    4. Collect
+       Go to the sky-blue ribbon, at page 203.
+
+    """
+
+  expect run_on(source, "card ordo all-saints first-vespers") == CommandResult { stdout }
+}
+
 test "a service with bad references gets no card, and each is reported" with scenarios {
   stderr = """
     ribbons: broken lauds.psalms: missing entry: broken < nowhere

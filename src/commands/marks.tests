@@ -255,3 +255,33 @@ test "with too few ribbons for the marks, a card gives the fewest marked pages b
 
   expect run_on(source, "card ordo sunday vespers") == CommandResult { stdout }
 }
+
+test "with no ribbons at all, a marked page is given by number" with scenarios {
+  source = """
+    ribbons:
+    service vespers: opening magnificat antiphon collect
+    marked vespers: magnificat
+    day sunday: Sunday
+      vespers.opening 12
+      vespers.magnificat 18-19
+      vespers.antiphon omit
+      vespers.collect 17
+    """
+
+  stdout = """
+    Sunday
+    Vespers
+
+    1. Opening
+       Begin on page 12.
+    2. Magnificat
+       Find page 18. Read on to page 19.
+    3. Antiphon
+       Not said today.
+    4. Collect
+       Turn back one page, to 17.
+
+    """
+
+  expect run_on(source, "card ordo sunday vespers") == CommandResult { stdout }
+}

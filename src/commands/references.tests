@@ -11,6 +11,22 @@ test "days lists the days, and not the commons" with scenarios {
     == CommandResult { stdout: "sunday    Sunday\nlent-1    First Sunday of Lent\nuntitled\n" }
 }
 
+test "days reads a file from Windows, tidies its titles and ignores a bad base" with scenarios {
+  source = """
+    \u{feff}ribbons: red
+    service lauds: hymn
+    common ordinary: Not a day
+      lauds.hymn 5
+    day sunday < ordinary: Sunday
+    day st-benedict < sunday:  Saint \t Benedict
+    day feria < nowhere
+
+    """
+
+  expect run_on(source.replace("\n", "\r\n"), "days ordo")
+    == CommandResult { stdout: "sunday       Sunday\nst-benedict  Saint Benedict\nferia\n" }
+}
+
 test "trace shows the chain behind each part" with scenarios {
   stdout = """
     psalms   10-11    lent-1 < lent < sunday
@@ -51,6 +67,29 @@ test "check lists every bad reference" with scenarios {
     """
 
   source = "{lent_book}\n{broken_day}"
+  expect run_on(source, "check ordo") == CommandResult { exit_code: 1, stdout }
+}
+
+test "check lists bad bases among the broken chains, in the file's order" with scenarios {
+  source = """
+    ribbons:
+    service lauds: hymn
+    day feast < monks
+      lauds.hymn 7
+    day octave < lent
+    common lent < passion
+    common passion < holy-week
+    common holy-week < passion
+    """
+
+  stdout = """
+    feast: missing entry: feast < monks
+    octave lauds.hymn: circular reference: octave < lent < passion < holy-week < passion
+    passion: circular reference: passion < holy-week < passion
+    holy-week: circular reference: holy-week < passion < holy-week
+
+    """
+
   expect run_on(source, "check ordo") == CommandResult { exit_code: 1, stdout }
 }
 

@@ -152,6 +152,18 @@ test "a note after an entry's title makes the file unusable" with scenarios {
   expect_unusable(source, "ordo:3: the title has a note in it: a comment takes a whole line")
 }
 
+test "only the first mistake is reported, and a line's pages come before its title" with scenarios {
+  source = """
+    ribbons: red
+    service lauds: hymn collect
+    day sunday
+      lauds.hymn 212-14: Splendor # ask Br. Paul
+      lauds.colect 20
+    """
+
+  expect_unusable(source, "ordo:4: the pages run backward")
+}
+
 test "ordinary titles and comments aren't taken for slips" with scenarios {
   source = """
     ribbons: red
