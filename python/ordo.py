@@ -1,6 +1,7 @@
 """Stores the entries of the abbey's shorthand, and reads one level of references.
 
-README.md describes the shorthand. This module stands alone, and needs only the standard library.
+`parse` makes a `Store` from a file's text, and `old_read` is the old reader. README.md describes the
+shorthand. This module stands alone, and needs only the standard library.
 """
 import re
 import unicodedata
@@ -109,33 +110,68 @@ class Rule:
     eve: str | None = None
 
 
+@dataclass
 class Store:
-    """The entries as they were written. References may be missing or circular."""
+    """The entries as they were written. References may be missing or circular.
 
-    def __init__(self, source):
-        self.ribbons = None
-        self.services = {}
-        self.marked = {}
-        self.entries = {}
-        self.evening = []
-        self.calendar = []
+    `ribbons` is None only until their line has been parsed.
+    """
+
+    ribbons: list[str] | None = None
+    services: dict[str, list[str]] = field(default_factory=dict)
+    marked: dict[str, set[str]] = field(default_factory=dict)
+    entries: dict[str, Entry] = field(default_factory=dict)
+    evening: list[str] = field(default_factory=list)
+    calendar: list[Rule] = field(default_factory=list)
+
+
+def old_read(store, day, service):
+    """The old reader. Returns each part of the service with its text, in order.
+
+    The text is None unless it's the day's own, or is just one reference away. A nameless line is
+    taken as naming the entry where it's written.
+    """
+    return [(part, _old_read_part(store.entries, day, Slot(service, part))) for part in store.services[service]]
+
+
+def _old_read_part(entries, day, slot):
+    entry = entries[day]
+    line = entry.lines.get(slot)
+    if line is None and entry.base is not None:
+        line = Reference(entry.base, slot)
+    if isinstance(line, Reference):
+        lender = entries.get(line.entry or day)
+        line = lender.lines.get(line.slot) if lender else None
+    return None if isinstance(line, Reference) else line
+
+
+def parse(source):
+    """Returns the Store for a file's text, or raises a ShorthandError for its first mistake."""
+    parser = _Parser()
+    for number, line in enumerate(source.removeprefix("\ufeff").split("\n"), start=1):
+        try:
+            parser.add_line(line.strip())
+        except ShorthandError as error:
+            raise ShorthandError(error.message, number) from None
+
+    if parser.store.ribbons is None:
+        raise ShorthandError("the book's ribbons aren't listed, as in 'ribbons: red green'")
+    if not parser.store.services:
+        raise ShorthandError("no service is listed, as in 'service vespers: psalms hymn'")
+    return parser.store
+
+
+class _Parser:
+    """Fills a Store line by line, and remembers what it needs of the lines above."""
+
+    def __init__(self):
+        self.store = Store()
         self._slots = set()
         self._name_lengths = set()
         self._open_entry = None
         self._why_no_entry = "a part has to come under a day or a common"
 
-        for number, line in enumerate(source.removeprefix("\ufeff").split("\n"), start=1):
-            try:
-                self._add_line(line.strip())
-            except ShorthandError as error:
-                raise ShorthandError(error.message, number) from None
-
-        if self.ribbons is None:
-            raise ShorthandError("the book's ribbons aren't listed, as in 'ribbons: red green'")
-        if not self.services:
-            raise ShorthandError("no service is listed, as in 'service vespers: psalms hymn'")
-
-    def _add_line(self, line):
+    def add_line(self, line):
         # This comes before comments are skipped, since a stray line break could hide a line in one.
         if any(unicodedata.category(c) in ("Cc", "Zl", "Zp") for c in line.replace("\t", " ")):
             raise ShorthandError("the line has a control character")
@@ -165,37 +201,37 @@ class Store:
             )
 
     def _set_ribbons(self, colors):
-        if self.ribbons is not None:
+        if self.store.ribbons is not None:
             raise ShorthandError("the ribbons are listed twice")
         if len({color.casefold() for color in colors}) < len(colors):
             raise ShorthandError("two ribbons have the same name")
-        self.ribbons = colors
+        self.store.ribbons = colors
 
     def _add_service(self, name, parts):
-        if name in self.services:
+        if name in self.store.services:
             raise ShorthandError(f"the service {name} is listed twice")
         if not parts:
             raise ShorthandError(f"the service {name} has no parts")
-        self.services[name] = parts
+        self.store.services[name] = parts
         self._slots.update(Slot(name, part) for part in parts)
         self._name_lengths.update(map(len, [name, *parts]))
 
     def _require_service(self, service):
-        if service not in self.services:
+        if service not in self.store.services:
             raise ShorthandError(f"no service named {service} is listed above")
 
     def _require_part(self, service, part):
         self._require_service(service)
-        if part not in self.services[service]:
+        if part not in self.store.services[service]:
             raise ShorthandError(f"{service} has no part named {part}")
 
     def _add_marks(self, service, parts):
         self._require_service(service)
-        if service in self.marked:
+        if service in self.store.marked:
             raise ShorthandError(f"the marks of {service} are listed twice")
         if not parts:
             raise ShorthandError("no part is marked")
-        marked = self.marked[service] = set()
+        marked = self.store.marked[service] = set()
         for part in parts:
             self._require_part(service, part)
             if part in marked:
@@ -203,9 +239,9 @@ class Store:
             marked.add(part)
 
     def _add_entry(self, kind, name, base, title):
-        if name in self.entries:
+        if name in self.store.entries:
             raise ShorthandError(f"{name} has two entries")
-        self._open_entry = self.entries[name] = Entry(kind == "day", _title(title), base)
+        self._open_entry = self.store.entries[name] = Entry(kind == "day", _title(title), base)
         self._check_title(self._open_entry.title)
 
     def _add_part(self, slot, text):
@@ -237,41 +273,23 @@ class Store:
         found = []
         for before, after in pairwise(title.split(".")):
             for service in (before[-length:] for length in self._name_lengths):
-                if service in self.services:
+                if service in self.store.services:
                     found += [Slot(service, after[:length]) for length in self._name_lengths]
         return [slot for slot in found if slot in self._slots]
 
     def _set_evening(self, services):
-        if self.evening:
+        if self.store.evening:
             raise ShorthandError("the evening is listed twice")
         if not services:
             raise ShorthandError("the evening has no services")
         for service in services:
             self._require_service(service)
-        self.evening = services
+        self.store.evening = services
 
     def _add_rule(self, rule):
-        if rule.eve is not None and not self.evening:
+        if rule.eve is not None and not self.store.evening:
             raise ShorthandError("an eve needs the evening's services above it, as in 'evening: vespers'")
-        self.calendar.append(rule)
-
-    def read(self, day, service):
-        """The old reader. Returns each part of the service with its text, in order.
-
-        The text is None unless it's the day's own, or is just one reference away. A nameless line
-        is taken as naming the entry where it's written.
-        """
-        return [(part, self._read_part(day, Slot(service, part))) for part in self.services[service]]
-
-    def _read_part(self, day, slot):
-        entry = self.entries[day]
-        line = entry.lines.get(slot)
-        if line is None and entry.base is not None:
-            line = Reference(entry.base, slot)
-        if isinstance(line, Reference):
-            lender = self.entries.get(line.entry or day)
-            line = lender.lines.get(line.slot) if lender else None
-        return None if isinstance(line, Reference) else line
+        self.store.calendar.append(rule)
 
 
 def _names(text):

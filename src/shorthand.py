@@ -12,7 +12,7 @@ class Store:
     @staticmethod
     def parse(source: str) -> Store:
         try:
-            return Store(ordo.Store(source))
+            return Store(ordo.parse(source))
         except ordo.ShorthandError as error:
             raise Mistake(error.line_number, error.message) from None
 
@@ -23,7 +23,7 @@ class Store:
         return Ordo(self._store.ribbons, self._store.services, marked, entries, self._store.evening, calendar)
 
     def old_read(self, day: str, service: str) -> list[OldAnswer]:
-        answers = self._store.read(day, service)
+        answers = ordo.old_read(self._store, day, service)
         return [OldAnswer(part, None if text is None else _wording(text)) for part, text in answers]
 
 

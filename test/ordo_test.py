@@ -10,15 +10,15 @@ sys.dont_write_bytecode = True
 PROJECT = Path(__file__).resolve().parent.parent
 sys.path.insert(0, str(PROJECT / "python"))
 
-from ordo import Entry, Movable, Omitted, Printed, Reference, Rule, ShorthandError, Slot, Store, Weekly, Yearly
+from ordo import Entry, Movable, Omitted, Printed, Reference, Rule, ShorthandError, Slot, Weekly, Yearly, old_read, parse
 
 BOOK = "ribbons: red green\nservice lauds: psalms hymn\n"
 PSALMS, HYMN = Slot("lauds", "psalms"), Slot("lauds", "hymn")
 
 
-class Storing(unittest.TestCase):
+class Parsing(unittest.TestCase):
     def test_each_kind_of_line_is_stored(self):
-        store = Store(BOOK + """
+        store = parse(BOOK + """
             # A comment.
             common monks
               lauds.psalms 10-12: Psalms 62:2-9, tone #8
@@ -37,18 +37,18 @@ class Storing(unittest.TestCase):
         })
 
     def test_a_nameless_line_is_stored_with_no_entry(self):
-        store = Store(BOOK + "day lauds\nlauds.hymn<lauds.psalms\nlauds.psalms < lauds")
+        store = parse(BOOK + "day lauds\nlauds.hymn<lauds.psalms\nlauds.psalms < lauds")
         self.assertEqual(store.entries["lauds"].lines, {HYMN: Reference(None, PSALMS), PSALMS: Reference("lauds", PSALMS)})
 
     def test_a_file_from_windows_is_read(self):
-        store = Store("\ufeff" + (BOOK + "day a\nlauds.hymn 7\n").replace("\n", "\r\n"))
+        store = parse("\ufeff" + (BOOK + "day a\nlauds.hymn 7\n").replace("\n", "\r\n"))
         self.assertEqual(store.entries["a"].lines, {HYMN: Printed(7, 7)})
 
     def test_a_book_may_have_no_ribbons(self):
-        self.assertEqual(Store("ribbons:\nservice lauds: hymn").ribbons, [])
+        self.assertEqual(parse("ribbons:\nservice lauds: hymn").ribbons, [])
 
     def test_the_calendar_is_stored_in_order(self):
-        store = Store(BOOK + """
+        store = parse(BOOK + """
             on monday: feria
             evening: lauds
             on monday : moves moves
@@ -70,26 +70,26 @@ class Storing(unittest.TestCase):
         ])
 
     def test_a_line_of_the_calendar_does_not_end_an_entry(self):
-        store = Store(BOOK + "day a\non monday: a\nlauds.hymn 7")
+        store = parse(BOOK + "day a\non monday: a\nlauds.hymn 7")
         self.assertEqual(store.entries["a"].lines, {HYMN: Printed(7, 7)})
 
     def test_the_words_of_the_calendar_are_still_names(self):
-        store = Store("ribbons:\nservice evening: on\nservice on: eve\nday on\nevening.on 1: A\non.eve 2: B")
+        store = parse("ribbons:\nservice evening: on\nservice on: eve\nday on\nevening.on 1: A\non.eve 2: B")
         self.assertEqual((len(store.entries["on"].lines), store.evening, store.calendar), (2, [], []))
 
     def test_marks_are_stored_and_do_not_end_an_entry(self):
-        store = Store(BOOK + "service sext: hymn hymn\nmarked sext:hymn\nday a\n  marked  lauds : hymn psalms\nlauds.hymn 7")
+        store = parse(BOOK + "service sext: hymn hymn\nmarked sext:hymn\nday a\n  marked  lauds : hymn psalms\nlauds.hymn 7")
         self.assertEqual(store.marked, {"sext": {"hymn"}, "lauds": {"psalms", "hymn"}})
         self.assertEqual(store.entries["a"].lines, {HYMN: Printed(7, 7)})
 
     def test_marked_is_still_a_name(self):
-        store = Store("ribbons:\nservice marked: marked\nday marked\nmarked.marked 1: A")
+        store = parse("ribbons:\nservice marked: marked\nday marked\nmarked.marked 1: A")
         self.assertEqual((len(store.entries["marked"].lines), store.marked), (1, {}))
 
     def assert_refused(self, source, line_number, words):
         with self.subTest(source[:100]):
             with self.assertRaisesRegex(ShorthandError, words) as caught:
-                Store(source)
+                parse(source)
             self.assertEqual(caught.exception.line_number, line_number)
 
     def test_a_mistake_in_the_book_is_refused(self):
@@ -135,10 +135,10 @@ class Storing(unittest.TestCase):
                 if any(slot in title for slot in listed):
                     self.assert_refused(book + line, 5, "is a line break missing")
                 else:
-                    Store(book + line)
+                    parse(book + line)
 
     def test_a_title_may_have_a_part_that_is_only_listed_below(self):
-        store = Store(BOOK + "day a: sext.hymn\nservice sext: hymn")
+        store = parse(BOOK + "day a: sext.hymn\nservice sext: hymn")
         self.assertEqual(store.entries["a"].title, "sext.hymn")
 
     def test_a_joined_part_is_named_in_full(self):
@@ -149,7 +149,7 @@ class Storing(unittest.TestCase):
             for title in ["#", "#a", "A #", "A\u00a0#a", "A # 42", "A ##42", "A #٤٢", "#1 #a", "A # see lauds.psalms"]:
                 self.assert_refused(BOOK + f"day a\n{start}{title}", 4, "a comment takes a whole line")
             for title in ["#0", "Hymn #42", "#9a", "Tone in F#", "F# minor", "A#a", "(#a)"]:
-                Store(BOOK + f"day a\n{start}{title}")
+                parse(BOOK + f"day a\n{start}{title}")
 
     def test_a_comment_in_the_form_of_a_heading_ends_the_entry(self):
         for comment in ["#day b", "# # day\tb<a:", "#\u00a0common b < a: B # old", "# common texts", "# day off: no Lauds"]:
@@ -157,7 +157,7 @@ class Storing(unittest.TestCase):
 
     def test_no_other_comment_ends_the_entry(self):
         for comment in ["#", "# day", "# Day b", "# days b", "# day of rest", "# the day b", "# day b <", "# lauds.hymn 8"]:
-            store = Store(BOOK + f"day a\n{comment}\nlauds.hymn 7")
+            store = parse(BOOK + f"day a\n{comment}\nlauds.hymn 7")
             self.assertEqual(store.entries["a"].lines, {HYMN: Printed(7, 7)})
 
     def test_the_hint_for_an_unreadable_line_lists_each_kind_that_the_example_has(self):
@@ -209,8 +209,8 @@ class Storing(unittest.TestCase):
                 self.assert_refused(BOOK + f"evening: lauds\non monday: {terms}", 4, words)
 
 
-class Reading(unittest.TestCase):
-    store = Store(BOOK + """
+class OldReader(unittest.TestCase):
+    store = parse(BOOK + """
         day sunday
           lauds.hymn 20
           lauds.psalms 10
@@ -231,10 +231,10 @@ class Reading(unittest.TestCase):
     """)
 
     def first_pages(self, day):
-        return [text and text.first for _, text in self.store.read(day, "lauds")]
+        return [text and text.first for _, text in old_read(self.store, day, "lauds")]
 
     def test_parts_come_in_the_order_of_the_service(self):
-        self.assertEqual(self.store.read("sunday", "lauds"), [("psalms", Printed(10, 10)), ("hymn", Printed(20, 20))])
+        self.assertEqual(old_read(self.store, "sunday", "lauds"), [("psalms", Printed(10, 10)), ("hymn", Printed(20, 20))])
 
     def test_own_text_overrides_a_borrowed_one(self):
         self.assertEqual(self.first_pages("feast"), [10, 30])
