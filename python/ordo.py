@@ -161,13 +161,49 @@ def parse(source):
     return parser.store
 
 
+class _Listed:
+    """The services and parts that are listed above the line that's being parsed."""
+
+    def __init__(self):
+        self._parts = {}
+        self._name_lengths = set()
+
+    def add(self, service, parts):
+        if service in self._parts:
+            raise ShorthandError(f"the service {service} is listed twice")
+        if not parts:
+            raise ShorthandError(f"the service {service} has no parts")
+        self._parts[service] = set(parts)
+        self._name_lengths.update(map(len, [service, *parts]))
+
+    def require_service(self, service):
+        if service not in self._parts:
+            raise ShorthandError(f"no service named {service} is listed above")
+
+    def require_part(self, service, part):
+        self.require_service(service)
+        if part not in self._parts[service]:
+            raise ShorthandError(f"{service} has no part named {part}")
+
+    def slots_in(self, title):
+        """The listed parts that the title has as SERVICE.PART, even inside a word.
+
+        It tries each length of name around each dot, since there may be thousands of names.
+        """
+        found = []
+        for before, after in pairwise(title.split(".")):
+            for service in (before[-length:] for length in self._name_lengths):
+                if parts := self._parts.get(service):
+                    found += [Slot(service, after[:length]) for length in self._name_lengths if after[:length] in parts]
+        return found
+
+
 class _Parser:
     """Fills a Store line by line, and remembers what it needs of the lines above."""
 
     def __init__(self):
         self.store = Store()
-        self._slots = set()
-        self._name_lengths = set()
+        self._listed = _Listed()
         self._open_entry = None
         self._why_no_entry = "a part has to come under a day or a common"
 
@@ -208,32 +244,18 @@ class _Parser:
         self.store.ribbons = colors
 
     def _add_service(self, name, parts):
-        if name in self.store.services:
-            raise ShorthandError(f"the service {name} is listed twice")
-        if not parts:
-            raise ShorthandError(f"the service {name} has no parts")
+        self._listed.add(name, parts)
         self.store.services[name] = parts
-        self._slots.update(Slot(name, part) for part in parts)
-        self._name_lengths.update(map(len, [name, *parts]))
-
-    def _require_service(self, service):
-        if service not in self.store.services:
-            raise ShorthandError(f"no service named {service} is listed above")
-
-    def _require_part(self, service, part):
-        self._require_service(service)
-        if part not in self.store.services[service]:
-            raise ShorthandError(f"{service} has no part named {part}")
 
     def _add_marks(self, service, parts):
-        self._require_service(service)
+        self._listed.require_service(service)
         if service in self.store.marked:
             raise ShorthandError(f"the marks of {service} are listed twice")
         if not parts:
             raise ShorthandError("no part is marked")
         marked = self.store.marked[service] = set()
         for part in parts:
-            self._require_part(service, part)
+            self._listed.require_part(service, part)
             if part in marked:
                 raise ShorthandError(f"{service}.{part} is marked twice")
             marked.add(part)
@@ -241,41 +263,17 @@ class _Parser:
     def _add_entry(self, kind, name, base, title):
         if name in self.store.entries:
             raise ShorthandError(f"{name} has two entries")
-        self._open_entry = self.store.entries[name] = Entry(kind == "day", _title(title), base)
-        self._check_title(self._open_entry.title)
+        self._open_entry = self.store.entries[name] = Entry(kind == "day", _title(title, self._listed), base)
 
     def _add_part(self, slot, text):
         if self._open_entry is None:
             raise ShorthandError(self._why_no_entry)
 
         # A misspelled part would otherwise lose, silently, to the text that it was meant to replace.
-        self._require_part(slot.service, slot.part)
+        self._listed.require_part(slot.service, slot.part)
         if slot in self._open_entry.lines:
             raise ShorthandError(f"this entry already has {slot.service}.{slot.part}")
-        line = self._open_entry.lines[slot] = _line(slot, text)
-        if isinstance(line, Printed):
-            self._check_title(line.title)
-
-    def _check_title(self, title):
-        if NOTE.search(title):
-            raise ShorthandError("the title has a note in it: a comment takes a whole line")
-
-        # A line that's joined to a title would otherwise lose, silently, to a borrowed text.
-        if slots := self._slots_in(title):
-            service, part = max(slots, key=lambda slot: len(slot.service + slot.part))
-            raise ShorthandError(f"the title has {service}.{part} in it: is a line break missing?")
-
-    def _slots_in(self, title):
-        """The listed parts that the title has as SERVICE.PART, even inside a word.
-
-        It tries each length of name around each dot, since there may be thousands of names.
-        """
-        found = []
-        for before, after in pairwise(title.split(".")):
-            for service in (before[-length:] for length in self._name_lengths):
-                if service in self.store.services:
-                    found += [Slot(service, after[:length]) for length in self._name_lengths]
-        return [slot for slot in found if slot in self._slots]
+        self._open_entry.lines[slot] = _line(slot, text, self._listed)
 
     def _set_evening(self, services):
         if self.store.evening:
@@ -283,7 +281,7 @@ class _Parser:
         if not services:
             raise ShorthandError("the evening has no services")
         for service in services:
-            self._require_service(service)
+            self._listed.require_service(service)
         self.store.evening = services
 
     def _add_rule(self, rule):
@@ -300,8 +298,19 @@ def _names(text):
     return names
 
 
-def _title(text):
-    return " ".join((text or "").split())
+def _title(text, listed):
+    """Returns the title with its spaces tidied, unless it hides a note or a part's line."""
+    title = " ".join((text or "").split())
+    if NOTE.search(title):
+        raise ShorthandError("the title has a note in it: a comment takes a whole line")
+
+    # A line that's joined to a title would otherwise lose, silently, to a borrowed text.
+    if slots := listed.slots_in(title):
+        # One name may lie inside another, as lauds.psalm does in lauds.psalm-2. The longest match
+        # is the likeliest to be the line that the monk wrote, so the message names that.
+        service, part = max(slots, key=lambda slot: len(slot.service + slot.part))
+        raise ShorthandError(f"the title has {service}.{part} in it: is a line break missing?")
+    return title
 
 
 def _number(digits, most, complaint):
@@ -318,7 +327,7 @@ def _page(digits):
     return page
 
 
-def _line(slot, text):
+def _line(slot, text, listed):
     if text == "omit":
         return Omitted()
     if match := REFERENCE.fullmatch(text):
@@ -329,7 +338,7 @@ def _line(slot, text):
         first, last = _page(match[1]), _page(match[2] or match[1])
         if last < first:
             raise ShorthandError("the pages run backward")
-        return Printed(first, last, _title(match[3]))
+        return Printed(first, last, _title(match[3], listed))
     raise ShorthandError("expected pages such as '12-15: Title', a reference such as '< sunday', or 'omit'")
 
 
