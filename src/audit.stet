@@ -1,4 +1,5 @@
-// Finds every bad reference in a file, even one that no day's card depends on yet.
+// Finds a file's faults, for `check`: every bad reference, even one that no day's card depends on
+// yet, and every missing day in the calendar.
 import ./finder { Finder }
 import ./references { End, follow }
 import ./shorthand { Line, Ordo, Place, Rule, Slot }

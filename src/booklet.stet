@@ -1,13 +1,10 @@
 // Makes the cards for a run of dates.
+import time { Date }
 import zone
 import ./calendar { Kept }
-import ./card
 import ./finder { Texts }
-import ./printing
+import ./printing { Sheet, day_sheet }
 import ./shorthand { Ordo }
-
-// A card's text, or each reason that it can't be made.
-pub type Sheet = printed(Text) | left_out(causes: List<Text>)
 
 // `sheets` has each day and service that the dates need, so a card is made once for all its dates.
 pub type Booklet { ordo: read Ordo, sheets: Map<(Text, Text), Sheet> }
@@ -27,20 +24,16 @@ pub fn Booklet.new(ordo: Ordo, dates: [Kept]) -> Booklet {
   Booklet { ordo, sheets }
 }
 
-fn day_sheet(texts: Texts, day: Str, service: Str) -> Sheet {
-  guide = card.make(texts, day, service) catch bad {
-    return :left_out(bad.trails.map(trail => trail.fault_text()))
-  }
-
-  :printed(printing.card_text(day, texts.ordo.entries[day].title, service, guide))
-}
-
-// The card for one service, under its date, which has to be one of the booklet's.
+// The sheet for one service, with its date, which has to be one of the booklet's.
 pub fn Booklet.sheet(self, kept: Kept, service: Str) -> Sheet {
   choice = kept.day_for(@ordo, service)
-  :day(day) = choice else return :left_out(["{choice}"])
+  :day(day) = choice else return left_out_on(kept.date, service, ["{choice}"])
   match @sheets[(day, service)] {
     :printed(text) => :printed("{zone.format("%A %-d %B %Y", kept.date.start_of_day())}\n{text}")
-    :left_out(causes) => :left_out(causes)
+    :left_out(causes) => left_out_on(kept.date, service, causes)
   }
+}
+
+fn left_out_on(date: Date, service: Str, causes: [Text]) -> Sheet {
+  :left_out(causes.map(cause => "{date} {service}: {cause}"))
 }

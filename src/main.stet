@@ -1,6 +1,7 @@
 // ribbons COMMAND FILE …
 //
-// Reads the abbey's shorthand with the Python store, and runs one command on it.
+// Reads the abbey's shorthand with the Python store, and runs one command on it. The comments on
+// `Command` are the text of --help.
 import cli
 import io
 import system
@@ -9,10 +10,9 @@ import unicode
 import ./audit
 import ./booklet { Booklet }
 import ./calendar
-import ./card
 import ./comparison
 import ./finder { Texts }
-import ./printing
+import ./printing { Sheet }
 import ./references
 import ./shorthand { Ordo, Store }
 
@@ -23,12 +23,12 @@ type Command =
   | trace(file: cli.File, day: Text, service: Text)  // show where each part comes from
   | check(file: cli.File)  // report every circular or missing reference
   | compare(file: cli.File)  // compare the new reader with the old one
-  | calendar(file: cli.File, from: Single, to: Single)  // list the day that's kept on each date
-  | cards(file: cli.File, from: Single, to: Single)  // print the cards for each date
+  | calendar(file: cli.File, from: RangeEnd, to: RangeEnd)  // list the day that's kept on each date
+  | cards(file: cli.File, from: RangeEnd, to: RangeEnd)  // print the cards for each date
 
 Command is cli.Cli
 
-type Single = Date where 2000 <= it.year <= 2199, "has to be in the years 2000 to 2199"
+type RangeEnd = Date where 2000 <= it.year <= 2199, "has to be in the years 2000 to 2199"
 
 // The command line or the file can't be used.
 type BadInput { message: Text }
@@ -65,81 +65,93 @@ fn load_between(file: cli.File, from: Date, to: Date) -> Ordo {
   load(file).ordo()
 }
 
-// What a command prints, and whether it found something wrong.
-data Report { text: Text, has_faults: Bool = false }
-
-fn print_card(ordo: Ordo, day: Str, service: Str) -> Report {
-  guide = card.make(Texts(ordo, [day], service), day, service)
-  Report { text: printing.card_text(day, ordo.entries[day].title, service, guide) }
+// Each command prints its own output, and returns whether it found something wrong.
+table Verdict | exit_code: u8 {
+  sound       | 0
+  faulty      | 1
 }
 
-fn list_days(ordo: Ordo) -> Report {
-  Report { text: unicode.format_table(ordo.days().map(day => [day, ordo.entries[day].title]), []) }
-}
-
-fn trace_service(ordo: Ordo, day: Str, service: Str) -> Report {
-  trails = ordo.places(day, service).map(place => references.follow(ordo, place))
-  rows: List<List<Text>> =
-    trails.map(trail => [trail.start().slot.part, "{trail.end}", trail.chain_text()])
-  Report {
-    text: unicode.format_table(rows, []),
-    has_faults: trails.any(trail => trail.wording() is none),
+// Prints a card after the separator, or else reports each reason that it's left out.
+fn print_sheet(sheet: Sheet, separator: Str) -> Verdict {
+  match sheet {
+    :printed(text) => {
+      io.write_stdout(separator + text)
+      :sound
+    }
+    :left_out(causes) => {
+      for cause in causes { _ = report_error(Verdict.faulty.exit_code, cause) }
+      :faulty
+    }
   }
 }
 
-fn check_references(ordo: Ordo) -> Report {
-  faults = audit.faults(ordo)
-  if faults.is_empty() {
-    return Report { text: "No reference is circular or missing.\n" }
-  }
-
-  Report { text: "{faults.join("\n")}\n", has_faults: true }
-}
-
-fn compare_readers(store: Store) -> Report {
-  found = comparison.compare(store)
-  Report { text: found.text(), has_faults: not found.differences.is_empty() }
-}
-
-fn list_dates(ordo: Ordo, from: Date, to: Date) -> Report {
-  dates = calendar.between(ordo, from, to)
-  Report {
-    text: dates.map(kept => "{kept.text()}\n").join(""),
-    has_faults: dates.any(kept => kept.has_fault()),
-  }
+fn print_card(ordo: Ordo, day: Str, service: Str) -> Verdict {
+  sheet = printing.day_sheet(Texts(ordo, [day], service), day, service)
+  print_sheet(sheet, separator: "")
 }
 
 // Prints each card as it goes, since two centuries' cards could fill the memory.
-fn print_cards(ordo: Ordo, from: Date, to: Date) -> Report {
+fn print_cards(ordo: Ordo, from: Date, to: Date) -> Verdict {
   dates = calendar.between(ordo, from, to)
   sheets = Booklet(ordo, dates)
-  var separator = "", has_faults = false
+  var separator = "", verdict = Verdict.sound
   for kept in dates {
     for service, _ in ordo.services {
-      match sheets.sheet(kept, service) {
-        :printed(text) => {
-          io.write_stdout(separator + text)
-          separator = "\u{c}\n"
-        }
-        :left_out(causes) => {
-          for cause in causes { _ = report_error(1, "{kept.date} {service}: {cause}") }
-          has_faults = true
-        }
+      match print_sheet(sheets.sheet(kept, service), separator) {
+        :sound => separator = "\u{c}\n"
+        :faulty => verdict = :faulty
       }
     }
   }
 
-  Report { text: "", has_faults }
+  verdict
 }
 
-fn run(command: Command) -> Report {
+fn print_days(ordo: Ordo) -> Verdict {
+  io.write_stdout(unicode.format_table(ordo.days().map(day => [day, ordo.entries[day].title]), []))
+  :sound
+}
+
+fn print_chains(ordo: Ordo, day: Str, service: Str) -> Verdict {
+  trails = ordo.places(day, service).map(place => references.follow(ordo, place))
+  rows: List<List<Text>> =
+    trails.map(trail => [trail.start().slot.part, "{trail.end}", trail.chain_text()])
+  io.write_stdout(unicode.format_table(rows, []))
+  if trails.any(trail => trail.wording() is none) { :faulty } else { :sound }
+}
+
+// Prints the file's bad references, and the calendar's missing days.
+fn print_faults(ordo: Ordo) -> Verdict {
+  faults = audit.faults(ordo)
+  if faults.is_empty() {
+    io.write_stdout("No reference is circular or missing.\n")
+    return :sound
+  }
+
+  io.write_stdout("{faults.join("\n")}\n")
+  :faulty
+}
+
+fn print_comparison(store: Store) -> Verdict {
+  found = comparison.compare(store)
+  io.write_stdout(found.text())
+  if found.differences.is_empty() { :sound } else { :faulty }
+}
+
+fn print_calendar(ordo: Ordo, from: Date, to: Date) -> Verdict {
+  dates = calendar.between(ordo, from, to)
+  io.write_stdout(dates.map(kept => "{kept.text()}\n").join(""))
+  if dates.any(kept => kept.has_fault()) { :faulty } else { :sound }
+}
+
+fn run(command: Command) -> Verdict {
   match command {
     :card(file, day, service) => print_card(load_for(file, day, service), day, service)
-    :days(file) => list_days(load(file).ordo())
-    :trace(file, day, service) => trace_service(load_for(file, day, service), day, service)
-    :check(file) => check_references(load(file).ordo())
-    :compare(file) => compare_readers(load(file))
-    :calendar(file, from, to) => list_dates(load_between(file, from, to), from, to)
+    :days(file) => print_days(load(file).ordo())
+    :trace(file, day, service) => print_chains(load_for(file, day, service), day, service)
+    :check(file) => print_faults(load(file).ordo())
+    :compare(file) => print_comparison(load(file))
+    :calendar(file, from, to) => print_calendar(load_between(file, from, to), from, to)
     :cards(file, from, to) => print_cards(load_between(file, from, to), from, to)
   }
 }
@@ -152,28 +164,20 @@ fn report_lost_output(error: io.Error) -> u8 {
   report_error(3, "the output is incomplete: {error}")
 }
 
-// Returns the exit code.
-fn print_report(report: Report) -> u8 {
-  io.write_stdout(report.text) catch e { return report_lost_output(e) }
-  if report.has_faults { 1 } else { 0 }
-}
-
 fn main() -> u8 {
   command = cli.read<Command>("ribbons", prints_help: false) catch e {
     if e.reason is not :help { return cli.report(e) }
-    return print_report(Report { text: e.help.map(line => "{line}\n").join("") })
+    help = e.help.map(line => "{line}\n").join("")
+    io.write_stdout(help) catch lost { return report_lost_output(lost) }
+    return 0
   }
 
-  report = run(command) catch e {
+  verdict = run(command) catch e {
     return match e {
       BadInput(input) => report_error(2, input.message)
       io.Error(lost) => report_lost_output(lost)
-      card.BadReferences(bad) => {
-        for trail in bad.trails { _ = report_error(1, trail.fault_text()) }
-        1
-      }
     }
   }
 
-  print_report(report)
+  verdict.exit_code
 }

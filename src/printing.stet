@@ -1,8 +1,12 @@
-// Puts a card into words for a guest.
+// Puts a card into words for a guest, or says why there can be none.
 import unicode
 import ./card { Card, Step }
+import ./finder { Texts }
 import ./shorthand { Page }
 import ./turns { Turn, spread }
+
+// A card's text, or each reason that it can't be made.
+pub type Sheet = printed(Text) | left_out(causes: List<Text>)
 
 // Turns a name from the shorthand, such as "our-father", into "Our father".
 fn label(name: Str) -> Text {
@@ -61,7 +65,7 @@ fn preparation(guide: Card) -> Text {
   text + "\n"
 }
 
-pub fn card_text(day: Str, day_title: Str, service: Str, guide: Card) -> Text {
+fn card_text(day: Str, day_title: Str, service: Str, guide: Card) -> Text {
   var text = "{if day_title.is_empty() { label(day) } else { day_title }}\n{label(service)}\n\n"
   text.add(preparation(guide))
 
@@ -74,4 +78,13 @@ pub fn card_text(day: Str, day_title: Str, service: Str, guide: Card) -> Text {
   }
 
   text
+}
+
+// `texts` has to have been made for this day and service.
+pub fn day_sheet(texts: Texts, day: Str, service: Str) -> Sheet {
+  guide = card.make(texts, day, service) catch bad {
+    return :left_out(bad.trails.map(trail => trail.fault_text()))
+  }
+
+  :printed(card_text(day, texts.ordo.entries[day].title, service, guide))
 }

@@ -1,6 +1,5 @@
 // A guest follows the printed words alone, in a book of a few pages.
 import ./effort { Said, least_effort }
-import ./finder { Texts }
 import ./guest { Guest, attend }
 import ./shorthand { Store }
 
