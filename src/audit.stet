@@ -68,15 +68,15 @@ spec fn is_covered(ordo: Ordo, place: Place, report: [Text]) -> Bool {
   if follow(ordo, place) returns trail { trail.end is :found(_) or report.has(trail.fault_text()) }
 }
 
-fn chain_faults(edit texts: Finder, places: [Place]) -> List<Text> {
-  spec ordo = (old texts).ordo
-  claim identical(texts.ordo, ordo)
+fn chain_faults(edit finder: Finder, places: [Place]) -> List<Text> {
+  spec ordo = (old finder).ordo
+  claim identical(finder.ordo, ordo)
   claim every place in places { is_covered(ordo, place, result) }
   claim if every place in places { follow(ordo, place).end is :found(_) } { result.is_empty() }
 
   var found = List<Text>()
   for place in places {
-    if texts.find(place) is none { found.push(follow(texts.ordo, place).fault_text()) }
+    if finder.find(place) is none { found.push(follow(finder.ordo, place).fault_text()) }
   }
 
   found
@@ -114,14 +114,14 @@ pub fn faults(ordo: Ordo) -> List<Text> {
   claim if is_sound { result.is_empty() }
 
   bad_bases = base_faults(ordo)
-  var found = List<Text>(), texts = Finder(ordo)
+  var found = List<Text>(), finder = Finder(ordo)
   for name, _ in ordo.entries {
     invariant every place: Place {
       if not _rest.has(place.entry) and needs_text(ordo, place) { is_covered(ordo, place, found) }
     }
 
     if bad_bases.get(name) is some(fault) { found.push(fault) }
-    found.append(chain_faults(edit texts, places_to_check(ordo, name)))
+    found.append(chain_faults(edit finder, places_to_check(ordo, name)))
   }
 
   found + missing_days(ordo)

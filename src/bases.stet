@@ -1,5 +1,5 @@
 // Finds the line that a place gets from its entry's bases. Many entries share the same bases, so it
-// remembers where each place led, and follows no base twice for the same part.
+// notes in `inherited` where each place led, and follows no base twice for the same part.
 import ./references { Visit, line_at }
 import ./shorthand { Line, Ordo, Place }
 import ./walks { Distance, is_broken, text_after, walk }
@@ -16,13 +16,13 @@ fn source_at(ordo: Ordo, place: Place) -> Source {
   :base(Place { entry: entry.base else return :missing, slot: place.slot })
 }
 
-// Whether what's known of a place follows from its own entry, or from what's known of its base.
-pub spec fn is_settled(ordo: Ordo, known: Map<Place, Inherited?>, place: Place) -> Bool {
-  found = known.get(place) else return false
+// Whether what's noted for a place follows from its own entry, or from what's noted for its base.
+pub spec fn is_settled(ordo: Ordo, inherited: Map<Place, Inherited?>, place: Place) -> Bool {
+  found = inherited.get(place) else return false
   match source_at(ordo, place) {
     :written(line) => found is some(own) and own.line == line and own.links == 0
     :missing => found is none
-    :base(lender) => known.get(lender) is some(lent) and is_one_further(found, lent)
+    :base(lender) => inherited.get(lender) is some(lent) and is_one_further(found, lent)
   }
 }
 
@@ -41,20 +41,20 @@ pub spec fn comes_to(ordo: Ordo, from: Visit, nearest: Inherited) -> Bool {
 
 // Follows the bases as far as they're new, and then notes each place on the way back. Returns none
 // if they run out or go in a circle.
-pub fn inherit(ordo: Ordo, edit known: Map<Place, Inherited?>, start: Place) -> Inherited? {
-  proved require every place, _ in known { is_settled(ordo, known, place) }
-  claim every place, _ in known { is_settled(ordo, known, place) }
-  claim known.get(start) == some(result)
+pub fn inherit(ordo: Ordo, edit inherited: Map<Place, Inherited?>, start: Place) -> Inherited? {
+  proved require every place, _ in inherited { is_settled(ordo, inherited, place) }
+  claim every place, _ in inherited { is_settled(ordo, inherited, place) }
+  claim inherited.get(start) == some(result)
   claim terminates
 
   var chain = List<Place>(), seen = Set<Place>(), last = start
   spec reachable = ordo.entries.keys().map(name => Place { entry: name, slot: start.slot })
-  while not known.has(last) and not seen.has(last) {
+  while not inherited.has(last) and not seen.has(last) {
     invariant last.slot == start.slot
-    invariant every place, _ in known { is_settled(ordo, known, place) }
+    invariant every place, _ in inherited { is_settled(ordo, inherited, place) }
     invariant every place: Place { seen.has(place) == chain.has(place) }
     invariant every i, place in chain {
-      not known.has(place) and source_at(ordo, place) == :base(chain.get(i + 1) else last)
+      not inherited.has(place) and source_at(ordo, place) == :base(chain.get(i + 1) else last)
     }
 
     invariant every i in 0..chain.size {
@@ -62,7 +62,7 @@ pub fn inherit(ordo: Ordo, edit known: Map<Place, Inherited?>, start: Place) -> 
     }
 
     invariant start == (chain.first() else last)
-    decreases (reachable.count(place => not seen.has(place)), Int(not known.has(last)))
+    decreases (reachable.count(place => not seen.has(place)), Int(not inherited.has(last)))
 
     match source_at(ordo, last) {
       :base(lender) => {
@@ -70,68 +70,73 @@ pub fn inherit(ordo: Ordo, edit known: Map<Place, Inherited?>, start: Place) -> 
         seen.add(last)
         last = lender
       }
-      :written(line) => known[last] = Inherited { line, links: 0 }
-      :missing => known[last] = none
+      :written(line) => inherited[last] = Inherited { line, links: 0 }
+      :missing => inherited[last] = none
     }
   }
 
-  // If the last place still isn't known, the bases have come back to it.
-  var found: Inherited? = known.get(last) else none
-  spec is_circular = not known.has(last)
+  // If the last place still has no note, the bases have come back to it.
+  var found: Inherited? = inherited.get(last) else none
+  spec is_circular = not inherited.has(last)
   for at, borrower in reverse chain {
-    invariant every i, place in chain { known.has(place) == (i >= at) }
+    invariant every i, place in chain { inherited.has(place) == (i >= at) }
     invariant if is_circular {
-      found is none and every place in chain[at..] { known[place] is none }
+      found is none and every place in chain[at..] { inherited[place] is none }
     }
 
-    invariant if not is_circular { known.get(chain.get(at) else last) == some(found) }
-    invariant every place, _ in known {
-      is_settled(ordo, known, place) or (is_circular and place == chain[chain.size - 1])
+    invariant if not is_circular { inherited.get(chain.get(at) else last) == some(found) }
+    invariant every place, _ in inherited {
+      is_settled(ordo, inherited, place) or (is_circular and place == chain[chain.size - 1])
     }
 
     if edit found is some(nearest) { nearest.links += 1 }
-    known[borrower] = found
+    inherited[borrower] = found
   }
 
   found
 }
 
-// What's known of a place is true, whichever day a reader comes there for.
-pub proof fn known_is_true(ordo: Ordo, known: Map<Place, Inherited?>, from: Visit) {
-  require every place, _ in known { is_settled(ordo, known, place) }
-  require known.has(from.place)
-  claim if known[from.place] is some(nearest) {
+// What's noted for a place is true, whichever day a reader comes there for.
+pub proof fn inherited_is_true(ordo: Ordo, inherited: Map<Place, Inherited?>, from: Visit) {
+  require every place, _ in inherited { is_settled(ordo, inherited, place) }
+  require inherited.has(from.place)
+  claim if inherited[from.place] is some(nearest) {
     comes_to(ordo, from, nearest)
   } else {
     is_broken(ordo, from)
   }
 
-  if known[from.place] is some(nearest) {
-    line_ahead(ordo, known, from, nearest)
+  if inherited[from.place] is some(nearest) {
+    line_ahead(ordo, inherited, from, nearest)
   } else {
     prove every far: Distance { text_after(ordo, from, far.links) is none } by {
-      no_text_ahead(ordo, known, from, far.links)
+      no_text_ahead(ordo, inherited, from, far.links)
     }
   }
 }
 
-proof fn line_ahead(ordo: Ordo, known: Map<Place, Inherited?>, from: Visit, nearest: Inherited) {
-  require every place, _ in known { is_settled(ordo, known, place) }
-  require known.has(from.place), known[from.place] == nearest
+proof fn line_ahead(
+  ordo: Ordo,
+  inherited: Map<Place, Inherited?>,
+  from: Visit,
+  nearest: Inherited,
+) {
+  require every place, _ in inherited { is_settled(ordo, inherited, place) }
+  require inherited.has(from.place), inherited[from.place] == nearest
   claim comes_to(ordo, from, nearest)
   decreases nearest.links
 
-  if source_at(ordo, from.place) is :base(place) and known[place] is some(lent) {
-    line_ahead(ordo, known, Visit { ..from, place }, lent)
+  if source_at(ordo, from.place) is :base(place) and inherited[place] is some(lent) {
+    line_ahead(ordo, inherited, Visit { ..from, place }, lent)
   }
 }
 
-proof fn no_text_ahead(ordo: Ordo, known: Map<Place, Inherited?>, from: Visit, links: Int) {
-  require every place, _ in known { is_settled(ordo, known, place) }
-  require known.has(from.place), known[from.place] is none
+proof fn no_text_ahead(ordo: Ordo, inherited: Map<Place, Inherited?>, from: Visit, links: Int) {
+  require every place, _ in inherited { is_settled(ordo, inherited, place) }
+  require inherited.has(from.place), inherited[from.place] is none
   claim text_after(ordo, from, links) is none
 
   if links > 0 and source_at(ordo, from.place) is :base(place) {
-    no_text_ahead(ordo, known, Visit { ..from, place }, links - 1)
+    no_text_ahead(ordo, inherited, Visit { ..from, place }, links - 1)
   }
 }

@@ -2,7 +2,7 @@
 import time { Date }
 import zone
 import ./calendar { Kept }
-import ./finder { Texts }
+import ./finder { ServiceTexts }
 import ./printing { Sheet, day_sheet }
 import ./shorthand { Ordo }
 
@@ -17,7 +17,7 @@ pub fn Booklet.new(ordo: Ordo, dates: [Kept]) -> Booklet {
       if kept.day_for(ordo, service) is :day(day) { days.add(day) }
     }
 
-    texts = Texts(ordo, days.keys(), service)
+    texts = ServiceTexts(ordo, days.keys(), service)
     for day in days { sheets[(day, service)] = day_sheet(texts, day, service) }
   }
 

@@ -1,5 +1,5 @@
 // Works out a guest's card for one service of one day.
-import ./finder { Texts }
+import ./finder { ServiceTexts }
 import ./references { Trail, follow, own_text }
 import ./ribbons { Move, Plan }
 import ./shorthand { Page, Place, Slot, Wording }
@@ -76,7 +76,7 @@ spec fn place_of(day: Str, service: Str, part: Str) -> Place {
 }
 
 // `texts` has to have been made for this day and service.
-pub fn make(texts: Texts, day: Str, service: Str) -> Card {
+pub fn make(texts: ServiceTexts, day: Str, service: Str) -> Card {
   require texts.ordo.services.has(service)
   spec ordo = texts.ordo
 
@@ -150,7 +150,7 @@ pub fn make(texts: Texts, day: Str, service: Str) -> Card {
   Card { colors: texts.ordo.ribbons[..plan.starts.size], starts: plan.starts, steps }
 }
 
-fn resolve(texts: Texts, places: [Place]) -> List<Wording> {
+fn resolve(texts: ServiceTexts, places: [Place]) -> List<Wording> {
   spec ordo = texts.ordo
   claim if succeeds {
     result.size == places.size and every i, place in places {

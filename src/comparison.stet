@@ -15,8 +15,8 @@ pub type Comparison { days: List<Reach> = [], pub readonly differences: List<Tex
 // What the new reader makes of one part.
 data NewAnswer { place: Place, wording: Wording?, reach: Reach }
 
-fn read_part(edit texts: Finder, place: Place) -> NewAnswer {
-  found = texts.find(place) else return NewAnswer { place, wording: none, reach: :broken }
+fn read_part(edit finder: Finder, place: Place) -> NewAnswer {
+  found = finder.find(place) else return NewAnswer { place, wording: none, reach: :broken }
   NewAnswer {
     place,
     wording: found.wording,
@@ -61,11 +61,11 @@ fn differences(
   found
 }
 
-fn Comparison.add_day(edit self, store: Store, edit texts: Finder, day: Str) {
-  ordo = texts.ordo
+fn Comparison.add_day(edit self, store: Store, edit finder: Finder, day: Str) {
+  ordo = finder.ordo
   var hardest = Reach.simple
   for service, _ in ordo.services {
-    parts = ordo.places(day, service).map(place => read_part(edit texts, place))
+    parts = ordo.places(day, service).map(place => read_part(edit finder, place))
     @differences.append(differences(ordo, day, service, parts, store.old_read(day, service)))
     for part in parts {
       if Int(part.reach) > Int(hardest) { hardest = part.reach }
@@ -78,8 +78,8 @@ fn Comparison.add_day(edit self, store: Store, edit texts: Finder, day: Str) {
 // Reads every service of every day with both readers.
 pub fn compare(store: Store) -> Comparison {
   ordo = store.ordo()
-  var comparison = Comparison {}, texts = Finder(ordo)
-  for day in ordo.days() { comparison.add_day(store, edit texts, day) }
+  var comparison = Comparison {}, finder = Finder(ordo)
+  for day in ordo.days() { comparison.add_day(store, edit finder, day) }
   comparison
 }
 

@@ -68,9 +68,9 @@ test "each way that the old reader could differ is reported" {
     ("a", "psalms", page(7), "a lauds: the readers list different parts"),
   ]
 
-  var texts = Finder(ordo)
+  var finder = Finder(ordo)
   for (day, part, wording, message) in cases {
-    parts = ordo.places(day, "lauds").map(place => read_part(edit texts, place))
+    parts = ordo.places(day, "lauds").map(place => read_part(edit finder, place))
     expect differences(ordo, day, "lauds", parts, [OldAnswer { part, wording }]) == [message]
   }
 }

@@ -1,5 +1,13 @@
-// Finds the texts of many places in one file. Chains run into each other, so it goes from line to
-// line, skipping the bases between them, and remembers where each borrowed line led.
+// Finds texts quickly, in two ways that give the same answers.
+//
+// Use a `Finder` to look up any places, one at a time, as `check` and `compare` do. Chains run into
+// each other, so it goes from line to line, skipping the bases between them, and remembers where
+// each borrowed line led. So it grows with each new chain that it follows.
+//
+// Use `ServiceTexts` to make cards. It has Finders look up one service for some days, and keeps
+// just those answers, so it stays small however long the chains are.
+//
+// Neither keeps a chain's links. To print those, use `references.follow`, which is slower.
 import ./bases { Inherited, is_settled }
 import ./references { Trail, Visit, follow }
 import ./shorthand { Ordo, Place, Slot, Wording }
@@ -8,19 +16,28 @@ import ./walks { has_text, is_broken, text_after, walk }
 // A place's text, and how many references away it is.
 pub data Found { wording: Wording, links: Int } where links >= 0
 
-// `known` has the places that lines point to, with none for one whose chain is broken.
+// `inherited` has the line that each place gets from its bases. `answers` has the text of each
+// place that a line points to, with none for one whose chain is broken.
 pub type Finder {
   pub readonly ordo: read Ordo,
   inherited: Map<Place, Inherited?>,
-  known: Map<Place, Found?>,
+  answers: Map<Place, Found?>,
 }
   claim every place, _ in @inherited { is_settled(@ordo, @inherited, place) }
-  claim every place, found in @known { is_answer(@ordo, place, found) }
+  claim every place, found in @answers { is_answer(@ordo, place, found) }
 
 // Whether this is what a reader finds who follows the place's chain link by link.
 spec fn is_answer(ordo: Ordo, place: Place, found: Found?) -> Bool {
   text = found else return is_broken(ordo, Visit.at(place))
   text_after(ordo, Visit.at(place), text.links) == text.wording
+}
+
+// What both ways promise of an answer, even if its chain is too long for `follow` to list. The
+// place's own text always wins, and no text is guessed.
+spec fn is_right(ordo: Ordo, place: Place, found: Found?) -> Bool {
+  is_answer(ordo, place, found)
+    and (references.own_text(ordo, place) is not some(own) or found?.wording == own)
+    and (found is not some(text) or has_text(ordo, place, text.wording))
 }
 
 spec fn leads_to(ordo: Ordo, from: Place, to: Place, links: Int) -> Bool {
@@ -32,38 +49,34 @@ spec fn sums_up(found: Found?, trail: Trail) -> Bool {
   trail.end == :found(text.wording) and text.links == trail.visits.size - 1
 }
 
-pub fn Finder.new(ordo: Ordo) -> Finder { Finder { ordo, inherited: Map(), known: Map() } }
+pub fn Finder.new(ordo: Ordo) -> Finder { Finder { ordo, inherited: Map(), answers: Map() } }
 
 // Returns none if the chain from `start` is broken.
 pub fn Finder.find(edit self, start: Place) -> Found? {
-  // The answer is the one that a card would get, whatever was looked up before.
+  // The answer agrees with the chain that `follow` lists, whatever was looked up before.
   claim sums_up(result, follow(@ordo, start)) by {
     answer_fits_trail(@ordo, start, result, follow(@ordo, start))
   }
 
-  // These hold even of a chain that's too long for `follow` to list.
-  claim is_answer(@ordo, start, result)
-  claim if references.own_text(@ordo, start) is some(own) { result?.wording == own }
-  claim if result is some(text) { has_text(@ordo, start, text.wording) }
-
+  claim is_right(@ordo, start, result)
   claim terminates
 
   var passed = Map<Place, Int>()
-  found = search(@ordo, edit @inherited, @known, edit passed, start)
+  found = search(@ordo, edit @inherited, @answers, edit passed, start)
   for place, links in passed {
     rest = shifted(found, -links)
     proof answers_alike(@ordo, start, place, links, found, rest)
-    @known[place] = rest
+    @answers[place] = rest
   }
 
   found
 }
 
 // The texts of one service, for some days.
-pub type Texts { pub readonly ordo: read Ordo, found: Map<Place, Found?> }
+pub type ServiceTexts { pub readonly ordo: read Ordo, found: Map<Place, Found?> }
   claim every place, found in @found { is_answer(@ordo, place, found) }
 
-pub fn Texts.new(ordo: Ordo, days: [Text], service: Str) -> Texts {
+pub fn ServiceTexts.new(ordo: Ordo, days: [Text], service: Str) -> ServiceTexts {
   require ordo.services.has(service)
 
   var found = Map<Place, Found?>()
@@ -77,20 +90,19 @@ pub fn Texts.new(ordo: Ordo, days: [Text], service: Str) -> Texts {
     }
   }
 
-  Texts { ordo, found }
+  ServiceTexts { ordo, found }
 }
 
 // Returns none if the chain from `start` is broken. It has to be one of the days' parts.
-pub fn Texts.get(self, start: Place) -> Found? {
+pub fn ServiceTexts.get(self, start: Place) -> Found? {
   require @found.has(start)
 
-  // The answer is the one that the day's chain leads to, whichever other days are here.
+  // The answer agrees with the chain that `follow` lists, whichever other days are here.
   claim sums_up(result, follow(@ordo, start)) by {
     answer_fits_trail(@ordo, start, result, follow(@ordo, start))
   }
 
-  claim if references.own_text(@ordo, start) is some(own) { result?.wording == own }
-  claim if result is some(text) { has_text(@ordo, start, text.wording) }
+  claim is_right(@ordo, start, result)
 
   @found[start]
 }
@@ -106,12 +118,12 @@ fn shifted(found: Found?, links: Int) -> Found? {
 fn search(
   ordo: Ordo,
   edit inherited: Map<Place, Inherited?>,
-  known: Map<Place, Found?>,
+  answers: Map<Place, Found?>,
   edit passed: Map<Place, Int>,
   start: Place,
 ) -> Found? {
   proved require every place, _ in inherited { is_settled(ordo, inherited, place) }
-  proved require every place, found in known { is_answer(ordo, place, found) }
+  proved require every place, found in answers { is_answer(ordo, place, found) }
   proved require passed.is_empty()
   claim every place, _ in inherited { is_settled(ordo, inherited, place) }
   claim every place, links in passed { leads_to(ordo, start, place, links) }
@@ -131,7 +143,7 @@ fn search(
     decreases (reachable.count(other => not passed.has(other)), Int(ordo.entries.has(place.entry)))
 
     nearest = bases.inherit(ordo, edit inherited, place)
-    proof bases.known_is_true(ordo, inherited, Visit.at(place))
+    proof bases.inherited_is_true(ordo, inherited, Visit.at(place))
     proof walks.broken_alike(ordo, Visit.at(start), Visit.at(place), links)
     Inherited { line, links: skipped } = try nearest
     prove ordo.entries.has(place.entry)
@@ -146,7 +158,7 @@ fn search(
 
     links += skipped + 1
     prove leads_to(ordo, start, place, links)
-    if known.get(place) is some(rest) {
+    if answers.get(place) is some(rest) {
       found = shifted(rest, links)
       proof answers_alike(ordo, start, place, links, found, rest)
       return found

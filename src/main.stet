@@ -11,7 +11,7 @@ import ./audit
 import ./booklet { Booklet }
 import ./calendar
 import ./comparison
-import ./finder { Texts }
+import ./finder { ServiceTexts }
 import ./printing { Sheet }
 import ./references
 import ./shorthand { Ordo, Store }
@@ -86,7 +86,7 @@ fn print_sheet(sheet: Sheet, separator: Str) -> Verdict {
 }
 
 fn print_card(ordo: Ordo, day: Str, service: Str) -> Verdict {
-  sheet = printing.day_sheet(Texts(ordo, [day], service), day, service)
+  sheet = printing.day_sheet(ServiceTexts(ordo, [day], service), day, service)
   print_sheet(sheet, separator: "")
 }
 

@@ -1,7 +1,7 @@
 // Puts a card into words for a guest, or says why there can be none.
 import unicode
 import ./card { Card, Step }
-import ./finder { Texts }
+import ./finder { ServiceTexts }
 import ./shorthand { Page }
 import ./turns { Turn, spread }
 
@@ -81,7 +81,7 @@ fn card_text(day: Str, day_title: Str, service: Str, guide: Card) -> Text {
 }
 
 // `texts` has to have been made for this day and service.
-pub fn day_sheet(texts: Texts, day: Str, service: Str) -> Sheet {
+pub fn day_sheet(texts: ServiceTexts, day: Str, service: Str) -> Sheet {
   guide = card.make(texts, day, service) catch bad {
     return :left_out(bad.trails.map(trail => trail.fault_text()))
   }

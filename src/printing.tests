@@ -5,7 +5,7 @@ import ./shorthand { Store }
 
 fn card_in(source: Str, day: Str, service: Str) -> Card {
   ordo = Store.parse(source).ordo()
-  card.make(Texts(ordo, [day], service), day, service)
+  card.make(ServiceTexts(ordo, [day], service), day, service)
 }
 
 type SmallPage = Int where 1 <= it <= 19
