@@ -126,26 +126,26 @@ fn Top.text(self) -> Text {
 }
 
 // `day` and `evening` are each a day's name, or what stands in its place.
-pub data Reading { day: Text, moved_from: Date?, evening: Text? }
+pub data Observance { day: Text, moved_from: Date?, evening: Text? }
 
-// A reading for the date of each shift.
-pub fn Almanac.readings(self) -> Map<Date, Reading> {
+// What's kept on the date of each shift.
+pub fn Almanac.observances(self) -> Map<Date, Observance> {
   tops = @tops()
   Map.of(
     shifted(0).through(shifted(13)),
-    date => (date, read_date(tops[date], tops[later(date, 1)])),
+    date => (date, observance_of(tops[date], tops[later(date, 1)])),
   )
 }
 
-fn read_date(today: Top, tomorrow: Top) -> Reading {
-  var reading = Reading { day: today.text(), moved_from: today.moved_from, evening: none }
+fn observance_of(today: Top, tomorrow: Top) -> Observance {
+  var observance = Observance { day: today.text(), moved_from: today.moved_from, evening: none }
   for draft in tomorrow.drafts {
     if draft.eve is some(eve) and today.rank < draft.rank {
-      reading.evening = if tomorrow.drafts.size == 1 { name_text(eve) } else { tomorrow.text() }
+      observance.evening = if tomorrow.drafts.size == 1 { name_text(eve) } else { tomorrow.text() }
     }
   }
 
-  reading
+  observance
 }
 
 // Most drawn calendars leave most dates empty. This gives each weekday a line of the lowest rank.

@@ -144,11 +144,11 @@ test "a drawn calendar's dates are as the model says, in any range" (
     ordo = with_calendar(sample.lines())
     all = between(ordo, shifted(0), shifted(13))
     expect all.map(kept => kept.date) == shifted(0).through(shifted(13))
-    readings = sample.readings()
+    observances = sample.observances()
     for kept in all {
-      reading = readings[kept.date]
-      expect "{kept.day}" == reading.day and kept.moved_from == reading.moved_from
-      expect kept.evening.map(evening => "{evening}") == reading.evening
+      observance = observances[kept.date]
+      expect "{kept.day}" == observance.day and kept.moved_from == observance.moved_from
+      expect kept.evening.map(evening => "{evening}") == observance.evening
     }
 
     (from, to) = (min(one, other), max(one, other))

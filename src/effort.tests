@@ -1,4 +1,6 @@
-// Finds the least that any card could ask of a guest, by trying every way of using the ribbons.
+// Finds the least that any card could ask of a guest, by trying every useful way to lay and move
+// the ribbons. Its shortcuts make it quick enough to judge printed cards with up to 12 ribbons. But
+// the planner takes the same ones, so ribbons.tests has a second search, which takes none.
 
 // Searches for marked parts, all searches, moves and ribbons, in order of how much they matter.
 pub type Effort = (Int, Int, Int, Int)
@@ -8,16 +10,16 @@ pub data Said { first: Int, last: Int, is_marked: Bool }
 
 // A ribbon only helps where a part begins, and two at one spread are no better than one. So the
 // ribbons lie at some of the spreads in `spreads`, and a layout has a bit for each of those.
-pub fn least_effort(readings: [Said], ribbon_count: Size) -> Effort {
-  spreads = Set.of(readings.map(said => said.first / 2)).keys()
+pub fn least_effort_with_shortcuts(parts: [Said], ribbon_count: Size) -> Effort {
+  spreads = Set.of(parts.map(said => said.first / 2)).keys()
   layouts = List
     .filled_by(1 << spreads.size, layout => layout)
     .filter(layout => ribbons_in(layout) <= ribbon_count)
 
   // The least effort with which the guest could have each layout so far.
   var best = List<Effort>.filled_by(1 << spreads.size, layout => (0, 0, 0, ribbons_in(layout)))
-  for step, Said { first, last, is_marked } in readings {
-    is_jump = step > 0 and (first / 2 - readings[step - 1].last / 2).abs() > 1
+  for step, Said { first, last, is_marked } in parts {
+    is_jump = step > 0 and (first / 2 - parts[step - 1].last / 2).abs() > 1
     for at, spread in spreads {
       if not (is_jump and spread == first / 2) { continue }
       for layout in layouts {

@@ -4,18 +4,19 @@ import ./effort { Effort }
 // The guest never looks ahead on the card, and never turns a page unless they're told to.
 //
 // `open` and `ribbons` keep a page as the left-hand one of its spread. `heard` has each part's
-// heading and its pages. `reading` is none until the guest has found the latest part. `searched`
+// heading and its pages. `progress` is none until the guest has found the latest part. `searched`
 // has the position of each part that they had to find by number.
 pub type Guest {
   open: Int? = none,
-  reading: Reading? = none,
+  progress: Progress? = none,
   ribbons: Map<Text, Int> = Map(),
   pub readonly heard: List<Text> = [],
   searched: List<Int> = [],
   moves: Int = 0,
 }
 
-data Reading { heading: Text, first: Int, reached: Int }
+// How far the guest has read in the latest part.
+data Progress { heading: Text, first: Int, reached: Int }
 
 // Follows a whole card, whose first two lines name the day and the service.
 pub fn attend(card_text: Str) -> Guest {
@@ -43,7 +44,7 @@ fn Guest.obey(edit self, line: Str) {
   if line.cut_text(". ") is (number, some(heading)) and number.to_int() is some(position) {
     expect position == @heard.size + 1
     @heard.push(heading)
-    @reading = none
+    @progress = none
     return
   }
 
@@ -55,7 +56,7 @@ fn Guest.obey(edit self, line: Str) {
       @ribbons[color] = left_page(page)
     }
     ["While", "page", page, "is", "open", "move", "the", color, "ribbon", "there"] => {
-      expect @ribbons.has(color) and @reading is not none
+      expect @ribbons.has(color) and @progress is not none
       expect @open == left_page(page)
       @ribbons[color] = left_page(page)
       @moves += 1
@@ -65,7 +66,7 @@ fn Guest.obey(edit self, line: Str) {
       first = @turn(words)
       expect @open == left_page(first)
       edit heading = @heard[@heard.size - 1]
-      @reading = Reading { heading, first: page_number(first), reached: page_number(first) }
+      @progress = Progress { heading, first: page_number(first), reached: page_number(first) }
       heading.add(" {first}")
     }
   }
@@ -74,10 +75,10 @@ fn Guest.obey(edit self, line: Str) {
 }
 
 fn Guest.read_on(edit self, page: Str) {
-  edit reading = @reading else panic("the guest hasn't been told where to begin")
-  expect page_number(page) > reading.reached
-  reading.reached = page_number(page)
-  @heard[@heard.size - 1] = "{reading.heading} {reading.first}-{page}"
+  edit progress = @progress else panic("the guest hasn't been told where to begin")
+  expect page_number(page) > progress.reached
+  progress.reached = page_number(page)
+  @heard[@heard.size - 1] = "{progress.heading} {progress.first}-{page}"
   @open = left_page(page)
 }
 

@@ -1,5 +1,5 @@
 // A guest follows the printed words alone, in a book of a few pages.
-import ./effort { Said, least_effort }
+import ./effort { Said, least_effort_with_shortcuts }
 import ./guest { Guest, attend }
 import ./shorthand { Store }
 
@@ -13,11 +13,11 @@ type Length = Int where 0 <= it <= 5
 type Few = Int where 0 <= it <= 3
 
 // A part's first page and how many more it has, or none if it's omitted.
-type Reading = (Int, Int)?
+type PageSpan = (Int, Int)?
 
 // Has a guest follow the card for these parts, and expects them to hear each one. `marked` has the
 // positions of the marked parts.
-fn attend_service(parts: [Reading], ribbon_count: Size, marked: [Int] = []) -> Guest {
+fn attend_service(parts: [PageSpan], ribbon_count: Size, marked: [Int] = []) -> Guest {
   var lines = List<Text>(), expected = List<Text>()
   for at, part in parts {
     (written, heard) = match part {
@@ -47,14 +47,14 @@ fn attend_service(parts: [Reading], ribbon_count: Size, marked: [Int] = []) -> G
 }
 
 test "a guest who obeys the card is never lost" (parts: List<(SmallPage, Length)?>, count: Few) {
-  if not parts.is_empty() { _ = attend_service(parts.map(part => Reading(part)), count) }
+  if not parts.is_empty() { _ = attend_service(parts.map(part => PageSpan(part)), count) }
 }
 
 type BookPage = Int where 1 <= it <= 23
 type Service = List<(BookPage, Length)?> where 1 <= it.size <= 30
 
 // Each service is tried with more ribbons until a further one would be of no use.
-fn expect_least_effort(parts: [Reading], marked: [Int]) {
+fn expect_least_effort(parts: [PageSpan], marked: [Int]) {
   var said = List<Said>()
   for at, part in parts {
     (first, length) = part else continue
@@ -62,14 +62,14 @@ fn expect_least_effort(parts: [Reading], marked: [Int]) {
   }
 
   for ribbon_count in 0..=12 {
-    least = least_effort(said, ribbon_count)
+    least = least_effort_with_shortcuts(said, ribbon_count)
     expect attend_service(parts, ribbon_count, marked).effort(marked) == least
     if least.3 < ribbon_count { break }
   }
 }
 
 test "the printed card asks the least of a guest, with any number of ribbons" (service: Service) {
-  expect_least_effort(service.map(part => Reading(part)), [])
+  expect_least_effort(service.map(part => PageSpan(part)), [])
 }
 
 fn positions(is_marked: [Bool]) -> List<Int> {
@@ -77,12 +77,12 @@ fn positions(is_marked: [Bool]) -> List<Int> {
 }
 
 test "marks come first, and then the card asks the least" (service: Service, marks: [Bool; 30]) {
-  expect_least_effort(service.map(part => Reading(part)), positions(marks[..service.size]))
+  expect_least_effort(service.map(part => PageSpan(part)), positions(marks[..service.size]))
 }
 
 test "one marked part outweighs any number of others" {
   // Pages 50 and 90 keep coming, and the last part could only have a ribbon that waits for it.
-  parts = List<Reading>.filled_by(each(2, 5, 300), at => (50 + 40 * (at % 2), 0)) + [(10, 0)]
+  parts = List<PageSpan>.filled_by(each(2, 5, 300), at => (50 + 40 * (at % 2), 0)) + [(10, 0)]
   last = parts.size - 1
   expect attend_service(parts, 1, [last]).effort([last]) == (0, last - 1, 0, 1)
   expect attend_service(parts, 0, [last]).effort([last]) == (1, last, 0, 0)
@@ -90,7 +90,7 @@ test "one marked part outweighs any number of others" {
 
 test "each further ribbon saves a search, however many the book has" {
   // After the first part there are 40 jumps, each to a page that hasn't been open.
-  parts = List<Reading>.filled_by(41, at => (10 * (at + 1), 0))
+  parts = List<PageSpan>.filled_by(41, at => (10 * (at + 1), 0))
   ribbon_count = each(0..=42)
   used = min(ribbon_count, 40)
   expect attend_service(parts, ribbon_count).effort() == (0, 40 - used, 0, used)
@@ -102,7 +102,7 @@ test "an omitted part leaves the book where it was" {
 
 test "a guest can be sent to the last page that a book can have" {
   last = Int.max_value()
-  parts: List<Reading> = [(1, 0), (last, 0), (1, last - 1), (last - 2, 2)]
+  parts: List<PageSpan> = [(1, 0), (last, 0), (1, last - 1), (last - 2, 2)]
   expect attend_service(parts, 0).effort() == (0, 2, 0, 0)
   expect attend_service(parts, 2).effort() == (0, 0, 0, 2)
 }

@@ -1,7 +1,8 @@
+import ./effort { Effort }
 import ./shorthand { Pages }
 
-fn reading(first: Page, last: Page) -> Wording { :printed(Pages { first, last }, "") }
-fn single_pages(pages: [Page]) -> List<Wording> { pages.map(page => reading(page, page)) }
+fn printed(first: Page, last: Page) -> Wording { :printed(Pages { first, last }, "") }
+fn single_pages(pages: [Page]) -> List<Wording> { pages.map(page => printed(page, page)) }
 
 test "no ribbon is spent on the first page, or on a page turn" {
   expect plan([], 3) == Plan {}
@@ -18,7 +19,7 @@ test "a scarce ribbon goes where it's needed most" {
 }
 
 test "a ribbon is moved when that saves a search" {
-  parts = [reading(10, 10), reading(50, 57), reading(90, 90), reading(54, 54)]
+  parts = [printed(10, 10), printed(50, 57), printed(90, 90), printed(54, 54)]
   expect plan(parts, 2) == Plan { starts: [50, 90], moves: [Move { step: 1, ribbon: 0, page: 54 }] }
   expect plan(parts, 3) == Plan { starts: [50, 90, 54] }
 }
@@ -39,13 +40,13 @@ test "an offer may cost more than one edge can" {
   expect cheapest_takers(offers, 3, 2) == expected
 }
 
-// The rest compares a plan with all that a guest could do, in a book of a few spreads.
+// The rest compares a plan with all that a guest could do, in a book of a few spreads. This search
+// lets any ribbon lie at any spread, and so can only manage two. It's here to test what the planner
+// and the quicker search in effort.tests both assume: that a ribbon only helps where a part begins,
+// and that two at one spread are no better than one.
 type SmallPage = Int where 1 <= it <= 13
 type Length = Int where 0 <= it <= 5
 type Few = Int where 0 <= it <= 2
-
-// Searches for marked parts, all searches, moves and ribbons, in order of how much they matter.
-type Effort = (Int, Int, Int, Int)
 
 // Every way that the ribbons could lie, as the left-hand page of each.
 fn layouts(ribbon_count: Int) -> List<List<Int>> {
@@ -60,7 +61,7 @@ fn needs_search(parts: [Pages], step: Int, layout: [Int]) -> Bool {
   step > 0 and (first - left_page(parts[step - 1].last)).abs() > 2 and not layout.has(first)
 }
 
-fn least_effort(parts: [Pages], ribbon_count: Int, marked: [Size]) -> Effort {
+fn least_effort_by_brute_force(parts: [Pages], ribbon_count: Int, marked: [Size]) -> Effort {
   var best = Map<List<Int>, Effort>()
   for used in 0..=ribbon_count {
     for layout in layouts(used) { best[layout] = (0, 0, 0, used) }
@@ -109,6 +110,6 @@ test "no way of using the ribbons is less effort" (
   marks = List<Size>.filled_by(drawn.size, step => step).filter(step => drawn[step].2)
   for marked in [[], marks] {
     planned = plan(parts.map(pages => Wording.printed(pages, "")), count, marked)
-    expect effort_of(parts, planned, marked) == least_effort(parts, count, marked)
+    expect effort_of(parts, planned, marked) == least_effort_by_brute_force(parts, count, marked)
   }
 }

@@ -2,7 +2,7 @@
 import time { Date }
 import server/scenarios { CommandResult }
 import ../almanac { Almanac, shifted, written_out }
-import ../effort { Said, least_effort }
+import ../effort { Said, least_effort_with_shortcuts }
 import ../guest { attend }
 import ../main { run_on }
 import ../samples { Name, Passage, Sample, Service, titled }
@@ -36,7 +36,7 @@ fn expect_card(sample: Sample, day: Name, service: Service, printed: CommandResu
     }
   }
 
-  expect visitor.effort(marked) == least_effort(said, sample.ribbon_count)
+  expect visitor.effort(marked) == least_effort_with_shortcuts(said, sample.ribbon_count)
   expect visitor.colors() == sample.colors().first_items(visitor.colors().size)
 }
 
@@ -73,12 +73,12 @@ test "a drawn file's check, cards and traces are as the model says" (drawn: Samp
 
 // What `cards` should print for some dates, going by the model's days and by `card`.
 fn expected_cards(source: Str, almanac: Almanac, dates: [Date]) -> CommandResult {
-  readings = almanac.readings()
+  observances = almanac.observances()
   var cards = List<Text>(), stderr = ""
   for date in dates {
-    reading = readings[date]
+    observance = observances[date]
     for service in ["lauds", "vespers"] {
-      day = if service == "lauds" { reading.day } else { reading.evening else reading.day }
+      day = if service == "lauds" { observance.day } else { observance.evening else observance.day }
 
       // A day's name has no space, and what stands in its place does.
       if day.contains(" ") {
