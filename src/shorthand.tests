@@ -68,33 +68,35 @@ test "each service's marks cross from Python" {
   expect marked.sorted() == ["lauds.collect", "vespers.collect", "vespers.hymn"]
 }
 
+// The next tests damage a valid file. An unexpected exception in Python, or a value that doesn't
+// fit its type, would be a panic.
 const valid = "ribbons: red\nservice a: b c\nday d < e: F\na.b 1-2: G\na.c < d a.b\ncommon e\na.c omit\na.b < a.c"
-
-// Any other exception in Python, or a value that doesn't fit its type, would be a panic.
-test "damaged shorthand is either read or refused" (position: u8, inserted: Text, removed: u8) {
-  at = Int(position) % valid.size
-  source = "{valid[..at]}{inserted}{valid[min(at + Int(removed) % 4, valid.size)..]}"
-  store = Store.parse(source) catch Mistake(_) { return }
-  expect not store.ordo().services.is_empty()
-}
-
 const valid_marks = "marked a: c b"
-
-test "damaged marks are either read or refused" (position: u8, inserted: Text, removed: u8) {
-  at = Int(position) % valid_marks.size
-  rest = valid_marks[min(at + Int(removed) % 4, valid_marks.size)..]
-  store = Store.parse("{valid}\n{valid_marks[..at]}{inserted}{rest}") catch Mistake(_) { return }
-  ordo = store.ordo()
-  expect ordo.marked.all(slot => ordo.services[slot.service].has(slot.part))
-}
 
 const valid_calendar =
   "evening: a\non 02-29: d rank 99 moves eve e\non 2199-12-31: d\non easter-365: d"
 
-test "a damaged calendar is either read or refused" (position: u8, inserted: Text, removed: u8) {
-  at = Int(position) % valid_calendar.size
-  rest = valid_calendar[min(at + Int(removed) % 4, valid_calendar.size)..]
-  store = Store.parse("{valid}\n{valid_calendar[..at]}{inserted}{rest}") catch Mistake(_) { return }
+data Damage { position: u8, inserted: Text, removed: u8 }
+
+// Puts the inserted text in place of up to three characters.
+fn damaged(text: Str, damage: Damage) -> Text {
+  at = Int(damage.position) % text.size
+  "{text[..at]}{damage.inserted}{text[min(at + Int(damage.removed) % 4, text.size)..]}"
+}
+
+test "damaged shorthand is either read or refused" (damage: Damage) {
+  store = Store.parse(damaged(valid, damage)) catch Mistake(_) { return }
+  expect not store.ordo().services.is_empty()
+}
+
+test "damaged marks are either read or refused" (damage: Damage) {
+  store = Store.parse("{valid}\n{damaged(valid_marks, damage)}") catch Mistake(_) { return }
+  ordo = store.ordo()
+  expect ordo.marked.all(slot => ordo.services[slot.service].has(slot.part))
+}
+
+test "a damaged calendar is either read or refused" (damage: Damage) {
+  store = Store.parse("{valid}\n{damaged(valid_calendar, damage)}") catch Mistake(_) { return }
   expect not store.ordo().calendar.is_empty()
 }
 

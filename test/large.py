@@ -6,22 +6,17 @@ import sys
 
 sys.dont_write_bytecode = True
 
+from books import eight_services, long_vigils
 from timed import run
 
 random.seed(1)
 
 # Three years of days, with eight services of twenty parts. Chains are up to ten references long.
-parts = [f"part{n}" for n in range(20)]
-slots = [f"service{n}.{part}" for n in range(8) for part in parts]
-years = [f"service service{n}: {' '.join(parts)}" for n in range(8)]
-years += ["day day1", *(f"{slot} {random.randint(1, 2000)}" for slot in slots)]
-for n in range(2, 1101):
-    years += [f"day day{n} < day{n // 2}", *(f"{slot} {n}" for slot in random.sample(slots, 30))]
-
+years = eight_services(1100)
 assert len(run(years, "days").splitlines()) == 1100
 assert run(years, "check") == "No reference is circular or missing.\n"
 assert "3 simple, 1097 with longer chains, 0 with bad references.\nFound 0 " in run(years, "compare")
-assert "20. Part19" in run(years, "card", "day1100", "service7")
+assert "20. Part19" in run(years, "card", "1100", "service7")
 
 # One chain through 100,000 entries, which first ends at a text and then goes in a circle.
 chain = ["service lauds: hymn", "day 0 < 1", *(f"common {n} < {n + 1}" for n in range(1, 100_000))]
@@ -51,8 +46,6 @@ for order in [list, reversed]:
     report = run(["service lauds: hymn", *tail, "common 0 < 0"], "check", exit_code=1)
     assert report == "0: circular reference: 0 < 0\n"
 
-# A service of 500 parts, which keeps coming back to the same forty spreads.
-service = [f"service vigils: {' '.join(f'part{n}' for n in range(500))}", "day easter"]
-service += [f"vigils.part{n} {10 * random.randint(1, 40)}" for n in range(500)]
-card = run(service, "card", "easter", "vigils")
+# A service of 500 parts.
+card = run(long_vigils(), "card", "feria", "vigils")
 assert "500. Part499" in card and card.count("Put the") == 5

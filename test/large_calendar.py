@@ -6,6 +6,7 @@ from datetime import date, timedelta
 
 sys.dont_write_bytecode = True
 
+from books import eight_services, long_vigils
 from timed import run
 
 random.seed(1)
@@ -19,13 +20,7 @@ def daily(first_day):
 
 
 # A different day on each date, with eight services of twenty parts.
-parts = [f"part{n}" for n in range(20)]
-slots = [f"service{n}.{part}" for n in range(8) for part in parts]
-book = [f"service service{n}: {' '.join(parts)}" for n in range(8)]
-book += ["day 1", *(f"{slot} {random.randint(1, 2000)}" for slot in slots)]
-for n in range(2, 366):
-    book += [f"day {n} < {n // 2}", *(f"{slot} {n}" for slot in random.sample(slots, 30))]
-assert run([*book, *daily(1)], "cards", *YEAR).count("20. Part19") == 365 * 8
+assert run([*eight_services(365), *daily(1)], "cards", *YEAR).count("20. Part19") == 365 * 8
 
 # Each date's day is at the far end of 50,000 that borrow from the day before, by bases or by lines.
 DAYS = 50_000
@@ -36,10 +31,8 @@ for link in ["day {0} < {1}", "day {0} < {1}\nlauds.collect < {1} vespers.collec
     assert run(chain, "cards", *YEAR).count("Begin on page 7.") == 365 * 2
 
 # A service of 500 parts, on every date.
-service = [f"service vigils: {' '.join(f'part{n}' for n in range(500))}", "day feria"]
-service += [f"vigils.part{n} {10 * random.randint(1, 40)}" for n in range(500)]
 ferias = [f"on {weekday}: feria" for weekday in WEEKDAYS]
-assert run([*service, *ferias], "cards", *YEAR).count("500. Part499") == 365
+assert run([*long_vigils(), *ferias], "cards", *YEAR).count("500. Part499") == 365
 
 # All 200 years, with a line for each date, and then with 1,000 feasts that are always waiting.
 plain = ["service lauds: hymn", "day feria", "lauds.hymn 7"]
