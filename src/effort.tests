@@ -1,6 +1,6 @@
 // Finds the least that any card could ask of a guest, by trying every useful way to lay and move
 // the ribbons. Its shortcuts make it quick enough to judge printed cards with up to 12 ribbons. But
-// the planner takes the same ones, so ribbons.tests has a second search, which takes none.
+// the planner shares one of them, so ribbons.tests has a second search, which takes none.
 
 // Searches for marked parts, all searches, moves and ribbons, in order of how much they matter.
 pub type Effort = (Int, Int, Int, Int)

@@ -42,8 +42,7 @@ test "an offer may cost more than one edge can" {
 
 // The rest compares a plan with all that a guest could do, in a book of a few spreads. This search
 // lets any ribbon lie at any spread, and so can only manage two. It's here to test what the planner
-// and the quicker search in effort.tests both assume: that a ribbon only helps where a part begins,
-// and that two at one spread are no better than one.
+// and the quicker search in effort.tests both assume, that a ribbon only helps where a part begins.
 type SmallPage = Int where 1 <= it <= 13
 type Length = Int where 0 <= it <= 5
 type Few = Int where 0 <= it <= 2
