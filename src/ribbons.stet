@@ -4,7 +4,7 @@
 // open, and only while they read a part. The plan leaves the fewest marked parts to be found by
 // number, which is none if the book has ribbons enough. Then it leaves the fewest pages of any
 // kind, then has the fewest moves, and then uses the fewest ribbons.
-import graph { Network }
+import ./flow { UnitNetwork }
 import ./shorthand { Page, Wording }
 import ./turns { spread }
 
@@ -117,7 +117,9 @@ fn list_offers(jumps: [Jump], ribbon_count: Size) -> List<Offer> {
       or can_hand_over(jumps, offer.giver, offer.jump)
   }
 
-  // Each of these costs more than a whole plan could spend on those above it.
+  // Each of these costs more than a whole plan could spend on those above it. The last grows with
+  // the square of the jumps, times the ribbons. It passes 32 bits at 1,625 jumps if there are as
+  // many ribbons, and at about 27,000 if there are five. test/large_marks.py has such a service.
   lay_cost = 1
   move_cost = ribbon_count + 1
   search_cost = (jumps.size + 1) * move_cost
@@ -157,8 +159,6 @@ fn choose_handovers(jumps: [Jump], ribbon_count: Size) -> Handovers {
   }
 }
 
-const max_edge_cost = Int(u32.max_value())
-
 // Accepts one offer for each jump, and at most one from each giver, at the least total cost.
 // Returns the jump that each giver gives to.
 fn cheapest_takers(offers: [Offer], giver_count: Size, jump_count: Size) -> List<Size?> {
@@ -176,26 +176,13 @@ fn cheapest_takers(offers: [Offer], giver_count: Size, jump_count: Size) -> List
   for giver in 0..giver_count { edges.push((source, giver)) }
   for jump in 0..jump_count { edges.push((giver_count + jump, sink)) }
 
-  var costs = offers.map(offer => u32(offer.cost % max_edge_cost))
-  costs.grow_to(edges.size, 0)
-
-  // An offer that costs too much for one edge goes on through further nodes, and pays at each.
-  var node_count = sink + 1
-  for edge, offer in offers {
-    for _ in 0..offer.cost / max_edge_cost {
-      edges.push((node_count, edges[edge].1))
-      costs.push(u32(max_edge_cost))
-      edges[edge].1 = node_count
-      node_count += 1
-    }
-  }
-
-  network = Network.from_edges(node_count, edges) else panic("each edge joins two of the nodes")
-  flow = network.min_cost_flow(source, sink, List.filled(edges.size, u32(1)), costs, jump_count)
+  var network = UnitNetwork(sink + 1, edges)
+  for edge, offer in offers { network.set_cost(edge, offer.cost) }
+  cheapest = network.cheapest_flow(source, sink, jump_count)
 
   var taker = List<Size?>.filled(giver_count, none)
   for edge, offer in offers {
-    if flow.edge_flows[edge] > 0 { taker[offer.giver] = offer.jump }
+    if cheapest.edge_flows[edge] > 0 { taker[offer.giver] = offer.jump }
   }
 
   taker

@@ -1,4 +1,5 @@
 import ./effort { Effort }
+import ./flow { max_edge_cost }
 import ./shorthand { Pages }
 
 fn printed(first: Page, last: Page) -> Wording { :printed(Pages { first, last }, "") }
