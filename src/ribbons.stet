@@ -42,7 +42,7 @@ pub spec fn is_in_reading_order(moves: [Move]) -> Bool {
 }
 
 // `marked` has the positions of the marked parts.
-pub fn plan(parts: [Wording], ribbon_count: Size, marked: [Size] = []) -> Plan {
+pub fn plan(parts: [Wording], ribbon_count: Size, marked: [Size]) -> Plan {
   claim result.starts.size <= ribbon_count
   claim is_possible(result, parts)
   claim is_in_reading_order(result.moves)

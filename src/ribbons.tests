@@ -6,23 +6,24 @@ fn printed(first: Page, last: Page) -> Wording { :printed(Pages { first, last },
 fn single_pages(pages: [Page]) -> List<Wording> { pages.map(page => printed(page, page)) }
 
 test "no ribbon is spent on the first page, or on a page turn" {
-  expect plan([], 3) == Plan {}
-  expect plan(single_pages([10, 11, 12, 15, 13]), 3) == Plan {}
+  expect plan([], 3, marked: []) == Plan {}
+  expect plan(single_pages([10, 11, 12, 15, 13]), 3, marked: []) == Plan {}
 }
 
 test "ribbons stay put when there are enough, and facing pages share one" {
-  expect plan(single_pages([10, 50, 10, 51, 90]), 9) == Plan { starts: [50, 10, 90] }
+  expect plan(single_pages([10, 50, 10, 51, 90]), 9, marked: []) == Plan { starts: [50, 10, 90] }
 }
 
 test "a scarce ribbon goes where it's needed most" {
-  expect plan(single_pages([10, 30, 50, 70, 50, 90, 50]), 1) == Plan { starts: [50] }
-  expect plan(single_pages([10, 30, 50]), 0) == Plan {}
+  expect plan(single_pages([10, 30, 50, 70, 50, 90, 50]), 1, marked: []) == Plan { starts: [50] }
+  expect plan(single_pages([10, 30, 50]), 0, marked: []) == Plan {}
 }
 
 test "a ribbon is moved when that saves a search" {
   parts = [printed(10, 10), printed(50, 57), printed(90, 90), printed(54, 54)]
-  expect plan(parts, 2) == Plan { starts: [50, 90], moves: [Move { step: 1, ribbon: 0, page: 54 }] }
-  expect plan(parts, 3) == Plan { starts: [50, 90, 54] }
+  expect plan(parts, 2, marked: [])
+    == Plan { starts: [50, 90], moves: [Move { step: 1, ribbon: 0, page: 54 }] }
+  expect plan(parts, 3, marked: []) == Plan { starts: [50, 90, 54] }
 }
 
 test "an offer may cost more than one edge can" {
