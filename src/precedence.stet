@@ -133,7 +133,7 @@ fn placing_lines(rules: [Rule], own: [List<Size>]) -> List<Size> {
 }
 
 // Each date's own lines that wait if they're outranked.
-fn movable_lines(rules: [Rule], own: [List<Size>]) -> List<List<Size>> {
+fn lines_that_may_wait(rules: [Rule], own: [List<Size>]) -> List<List<Size>> {
   claim result.size == own.size
   claim every date, lines in own {
     every line: Size {
@@ -193,7 +193,7 @@ pub fn decide(rules: [Rule], own: [List<Size>]) -> List<Outcome> {
     }
   }
 
-  movable = movable_lines(rules, own)
+  may_wait = lines_that_may_wait(rules, own)
   var outcomes = List<Outcome>(), queue = List<Waiting>()
   for date, lines in own {
     invariant outcomes.size == date
@@ -203,7 +203,7 @@ pub fn decide(rules: [Rule], own: [List<Size>]) -> List<Outcome> {
 
     outcome = decide_date(rules, lines, queue)
     if outcome.rank(rules) is some(rank) {
-      outranked = movable[date].filter(line => rules[line].rank < rank)
+      outranked = may_wait[date].filter(line => rules[line].rank < rank)
       queue.append(outranked.map(line => Waiting { line, date }))
     }
 
