@@ -1,26 +1,38 @@
 # Abbey Guest Ribbon Guide
-`ribbons` reads the monks' shorthand, follows what each day borrows from another, and prints a card
-that takes a guest through one service: where to put the ribbons, and where to turn for each part.
-A Python module, python/ordo.py, stores the entries. Its old reader follows only one reference, and
-the command replaces it.
+Guests at an abbey get lost when a service jumps between weekday, seasonal and feast pages. `ribbons`
+prints a card that takes a guest through one service. It says where to put the book's ribbons, and
+where to turn for each part.
 
-Build it with `stet release -o out/ribbons`, which needs Python 3.11 or later. Ship all of out/.
+The cards come from one file in the monks' shorthand, which says what each day borrows from another
+and what it changes. A Python module, python/ordo.py, parses and stores that file. Its old reader
+follows only one reference, and this command replaces it.
 
-    out/ribbons card examples/abbey.ordo sunday vespers         # a guest's card
-    out/ribbons days examples/abbey.ordo                        # the days' names
-    out/ribbons trace examples/abbey.ordo st-benedict vespers   # where each part comes from
-    out/ribbons check examples/abbey.ordo                       # every circular or missing reference
-    out/ribbons compare examples/abbey.ordo                     # the new reader against the old one
-    out/ribbons calendar examples/abbey.ordo 2027-01-01 2027-12-31   # each date's day
-    out/ribbons cards examples/abbey.ordo 2027-07-05 2027-07-11      # a week's cards
+## How to run it
+Build it with `stet release -o out/ribbons`, which needs Python 3.11 or later, and ship all of out/.
+This prints the card for Sunday's Vespers in the example abbey:
 
-Part of that first card:
+    out/ribbons card examples/abbey.ordo sunday vespers
+
+Its whole output is:
+
+    Sunday
+    Vespers
 
     Before the service
       Put the red ribbon at page 120.
       Put the green ribbon at page 18.
       Put the gold ribbon at page 20.
-    …
+
+     1. Opening: O God, come to my assistance
+        Begin on page 12.
+     2. Psalms: Psalms 109 to 112
+        Go to the red ribbon, at page 120. Read on to page 125.
+     3. Reading
+        Turn the page, to 126.
+     4. Responsory
+        Look at page 126, which is already open.
+     5. Hymn: Lucis Creator optime
+        Look at page 127, which is already open.
      6. Antiphon
         Turn the page, to 128.
         While page 128 is open, move the red ribbon there.
@@ -28,6 +40,24 @@ Part of that first card:
         Go to the green ribbon, at page 18. Read on to page 19.
      8. Antiphon
         Go to the red ribbon, at page 128.
+     9. Our father
+        Go to the gold ribbon, at page 20.
+    10. Collect
+        Find page 111.
+    11. Blessing
+        Go to the gold ribbon, at page 21.
+
+**To print a week's cards,** run `out/ribbons cards FILE FROM TO`, with the first and last date, such
+as `2027-07-05 2027-07-11`. It prints a card for each service of each date.
+
+**After any change to the file,** run `out/ribbons check FILE`. It reports every circular or missing
+reference, and every day that the calendar names but the file doesn't have.
+
+Four more commands help you to look into a file.
+- `days FILE` lists the days.
+- `trace FILE DAY SERVICE` shows where each part's text comes from.
+- `calendar FILE FROM TO` lists the day that's kept on each date.
+- `compare FILE` compares this program's texts with those of the old reader.
 
 The exit code is 1 if `card`, `trace` or `check` finds a bad reference, `compare` finds a difference,
 `check` finds a missing day, `calendar` can't give a date or an evening its day, or `cards` leaves a
@@ -56,6 +86,10 @@ card out. It's 2 for a command line or a file that can't be used, and 3 if outpu
       vespers.collect   < sunday vespers.antiphon
       vespers.antiphon  omit
 
+The references that lead to a part's text are its chain. A chain is broken if it's circular, or if
+one of them is missing. `check` follows the chain of each part of each day, and of each line of a
+common.
+
 ### Borrowing from the same day
 A line with no name borrows from the same day: the one whose card is being made, however many bases
 away the line is. So Sunday, or a common, can say once that Vespers repeats the collect of Lauds.
@@ -76,7 +110,9 @@ away the line is. So Sunday, or a common, can say once that Vespers repeats the 
 The part is looked up afresh, in that day's own lines and then its bases, and if it's omitted there,
 so is this one. Once a chain follows a line that names an entry, even a common, that entry is "the
 same day" until another is named. A base never changes it. `trace` shows which day a nameless line
-went to, as in `st-benedict < sunday < st-benedict lauds.collect`.
+went to, as in `st-benedict < sunday < st-benedict lauds.collect`. `check` follows a common's nameless
+line for each day that reaches it, and for the common itself only if it points to a part that's never
+listed.
 
 ### Marking the parts that guests sing
 Guests can't hunt for a page when they join in, so the example marks its canticles and Our Fathers.
@@ -163,112 +199,68 @@ below its services and above any `eve`. WHEN is one of these:
 - A DAY that doesn't exist, or is a common, is a missing day. Its line still competes, and `check`
   reports it, as `on 03-25: missing day NAME`.
 
-`calendar` prints a line for each date from FROM to TO, which lie in the years 2000 to 2199. In place
-of a name may stand `no day`, `missing day NAME` or `clash of A, B`.
-
-    2027-04-04 Sun low-sunday
-    2027-04-05 Mon annunciation, moved from 2027-03-25
-    …
-    2027-07-10 Sat saturday; evening: st-benedict-eve
-    2027-07-11 Sun st-benedict
+`calendar` prints a line for each date from FROM to TO, which lie in the years 2000 to 2199. A moved
+feast reads `2027-04-05 Mon annunciation, moved from 2027-03-25`, and a date that loses its evening
+reads `2027-07-10 Sat saturday; evening: st-benedict-eve`. In place of a name may stand `no day`,
+`missing day NAME` or `clash of A, B`.
 
 `cards` prints each date's services. Each card is a line such as `Monday 5 April 2027`, and then what
 `card` prints for the day that has that service, and a line with only a form feed goes between cards.
 A card that can't be made is left out, and reported on standard error, as in
 `ribbons: 2027-08-16 lauds: no day`.
 
+## Known limits
+Very long services or chains can take a lot of time or memory.
+- Planning the ribbons takes memory that grows with the square of a service's parts, from 16 MB for
+  500 parts to over 1 GB for 5,000. `cards` takes 12 s for 365 different services of 500 parts.
+- `trace` lists every link. If 3,000 days each have the day before as their base, and repeat its
+  Vespers by a nameless line, it takes 1.5 GB.
+- `check` prints a broken chain whole for each part of each day. If 3,000 days of 96 parts each have
+  the day before as their base, and the first base is missing, it takes nearly 2 minutes and 7 GB.
+- `cards` prints a broken chain for each date, so a year of chains with 50,000 links prints 140 MB.
+  With nameless lines, a broken chain through 365 days can take `check` or `cards` over a minute.
+
 ## What's proved
-The proofs begin once Python has read the file, and end before anything is put into words. So reading
-the shorthand, and all that's printed, are only tested.
+The proofs begin once Python has read the file, and end before anything is put into words. They don't
+rule out a crash, since arithmetic, indexes and page ranges are checked at run time.
 
-### Texts and references
-A part's chain is the references that lead to its text. It's broken if it's circular, or if one of
-them is missing.
-- A day's own text always overrides a borrowed one. Any other part gets the first text along the
-  chain that the monks wrote.
-- A part that a day takes from the same day has just the text that the day's own card gives for the
-  part that it points to. If either has none, so has the other.
-- Following a chain always ends. A reference that's called missing really is. A chain that's called
-  circular really would go on forever, and is cut where it first closes a circle.
-- The quick way to find a text, which `card`, `cards`, `check` and `compare` use, always gives the
-  same answer as following the chain link by link, as `trace` does.
-- `check` finds every broken chain, for each part of each day's services and each line of a common.
-  It leaves a common's nameless line to the days, unless it points to a part that's never listed.
-- `check` finds nothing in a file with no such broken chain, no bad base and no missing day. Telling
-  whether a base is bad, and the report of missing days, are only tested.
+**Texts**
+- A day's own text always overrides a borrowed one. Any other part gets the first text along its
+  chain, and the quick lookup behind the cards agrees with following it link by link.
+- A part that's taken from the same day has just the text, if any, that the day has for the other part.
+- Following a chain always ends, and one that's called circular or missing really is.
+- `check` misses no broken chain, and finds nothing unless a chain, a base or a day is at fault.
 
-### Cards
-- A card lists every part of the service, exactly in the abbey's order.
-- A service is refused a card exactly when one of its parts has a broken chain. The refusal gives
-  each such chain, and no other.
-- A card never uses more ribbons than the book has. That no two have the same name is only tested.
-- Each page turn and each ribbon brings the guest to the right page.
-- A ribbon is only moved to a page that's open at some time during the part, and a part's moves come
-  in the order that its pages are read. That the card asks for each move just when its page is open
-  is only tested.
-- A guest is only sent to a ribbon for a page that's more than one leaf away, and only has to find
-  such a page by number if no ribbon lies there.
+**Cards**
+- A card lists every part of the service, exactly in the abbey's order. It's refused just when a
+  part's chain is broken, and the refusal gives each such chain and no other.
+- A card never uses more ribbons than the book has.
+- Each page turn and each ribbon brings the guest to the right page. A ribbon is only used for a page
+  that's more than one leaf away, and such a page is only found by number if no ribbon lies there.
+- A ribbon is only moved to a page that's open during that part, in the order that the pages are read.
 - Marks never change which pages a guest reads, or whether there's a card.
 
-It isn't proved that the ribbons are well placed, or that a marked part gets one. Both are tested.
-
-### The calendar
-- No date in the range is left out, and a date has the same day and evening in every range.
-- Each date has just the winner or the clash that "Which day is kept" gives it.
-- A moved feast is never early, and outranks all the lines of the date that it wins.
-- An outranked line is moved once at most, and not if its day has won a date in the meantime. Another
-  line for the same day can still win another date, and then the feast is kept twice.
-- A feast that's placed by hand is never moved by another of its lines in that year.
-- A winning line only gives its own day and its own eve, and only if they're real days. A clash, or a
-  date that nothing wins, gives none.
-- An evening is taken just when the next date's winner, or a line in its clash, has an eve and
-  outranks this date's winner or clash, if it has one.
-
-All but the first of these are about the steps that choose a winner, a day and an evening. What comes
-before and after those steps is only tested:
-- Finding the dates that a line falls on, and starting afresh at each New Year.
-- Putting each winner, evening and "moved from" against the right date.
-- That `cards` picks the right card for each date and service, with an eve's for just the `evening:`
-  services.
-
-### Crashes, time and memory
-The proofs don't rule out a crash. Arithmetic and indexes are checked at run time, and so are the
-page ranges that Python hands over. Very large files can take a lot of time or memory:
-- Planning the ribbons takes memory that grows with the square of a service's parts, from 16 MB for
-  500 parts to over 1 GB for 5,000. `cards` plans each day's service once, and 365 different ones of
-  500 parts take 12 s.
-- `trace`, and the report of a broken chain, list every link, and with nameless lines a chain can pass
-  the same bases for each day. If 1,100 days each have the day before as their base, and repeat its
-  Vespers, `trace` takes 200 MB. For 3,000 it takes 1.5 GB.
-- `check` lists a broken chain for each part of each day. If 3,000 days of 96 parts each have the day
-  before as their base, and the first base is missing, it takes nearly 2 minutes and 7 GB.
-- `cards` lists a broken chain for each date, so a year of chains with 50,000 links takes 7 s and
-  prints 140 MB.
-- With nameless lines, one year's days are enough. If 365 days each borrow 12 parts from the day
-  before, and the chains are broken at the far end, `check` and a year's `cards` each take over a minute.
+**The calendar**
+- No date in a range is left out, and a date has the same day and evening in every range.
+- Given each date's lines, the winner or the clash is the one that "Which day is kept" describes. A
+  moved feast is never early, and outranks all the lines of the date that it wins.
+- An outranked line is moved once at most, and not if its day has won a date in the meantime, or if
+  another line places that day by hand that year. Another line can still keep the feast a second time.
+- Given the winners, an evening is taken just when the ranks say so, and no day or eve is guessed.
 
 ## What's only tested
-- All of the Python, including reading the shorthand, and the command around the proved parts. Drawn
-  files go from their text to what `card`, `trace` and `check` print, which is compared with a
-  model. They have two services, commons, titles, repeated parts, borrowing across services,
-  nameless lines and marks.
-- That slips are caught. In drawn files, each part's line is joined to the line above, each heading is
-  commented out with any number of its lines, and a note is put after each line.
-- The printed words, by a simulated guest who obeys each sentence as they come to it, and the
-  messages about bad references.
-- That the printed card leaves the fewest marked pages to find by number, then the fewest pages, then
-  has the fewest moves, then uses the fewest ribbons. It's compared with a search of all the plans in
-  a book of 28 pages, with omitted parts and as many ribbons as are of use, with marks and without.
-  One service is tried with up to 42 ribbons.
-- That a marked page never has to be found while a ribbon serves only unmarked parts, in services of
-  up to 2,500 parts with 1,000 ribbons, and that the example's cards for 2027 have none to find.
-- That simple days read as they did with the old reader, and that `compare` would report a
-  difference in any service of any day, which is tried with an old reader that's made to be wrong.
-- That long chains are quick, unless many broken ones have to be printed. Each command is timed on
-  50,000 days that borrow from the day before. `card`, `check` and `compare` are also timed on a
-  chain of over a billion references among them.
-- The dates of Easter and Advent, in every year, and what `calendar` and `cards` print. Drawn
-  calendars around one New Year are compared with a model, in several ranges, and each card with what
-  `card` prints.
-- That a year's cards take only seconds, with 365 different days of eight services, or at the end of
-  those long chains. Both commands are also timed on all 200 years, with a line for each date.
+- All of the Python is only tested. That includes reading the shorthand, catching slips and refusing
+  two ribbons with the same name.
+- So is everything that's printed, and each exit code. A simulated guest obeys each card sentence by
+  sentence, which shows that a move is asked for just when its page is open.
+- Only tests show that the ribbons are well placed, and that marked parts get them first. Cards for
+  small books are compared with a search for the best plan.
+- Only tests show that `check` tells good bases from bad and reports missing days, that simple days
+  read as they did with the old reader, and that `compare` would report a difference.
+- The rest of the calendar is tested, mostly against a model: finding the dates that a line falls on,
+  starting afresh at New Year, putting each winner, evening and "moved from" against the right date,
+  and picking the right card for each date and service.
+- Speed is only tested, on chains of 50,000 days, a year's cards and all 200 years of the calendar.
+
+`stet prove` checks the proofs, and `stet test --scripts` runs the tests. The tests of whole commands
+are in src/commands/, by subject, and the scripts in test/ try the Python and the built program.
